@@ -1,0 +1,31 @@
+// Starts the server. README.md describes its options and its protocol.
+import cli
+import net
+import tasks
+import server/listener
+import ./machine { Machine, standard, StepsPerSecond, StepsPerSecondSquared, Travel }
+import ./talk
+
+// A motion controller for a simulated three-axis stage.
+data Options is cli.Cli {
+  listen: net.Address,  // where callers connect
+  travel: Travel = standard.travel,  // the length of each axis in steps, as X,Y,Z
+  max_speed: StepsPerSecond = standard.max_speed,  // in steps a second
+  acceleration: StepsPerSecondSquared = standard.acceleration,  // in steps a second squared
+  corner_jump: StepsPerSecond = standard.corner_jump,  // how much a corner may change the velocity
+}
+
+// The exit code is 2 for a bad option, and 1 for any other failure.
+fn main() {
+  Options { listen, travel, max_speed, acceleration, corner_jump } = cli.read<Options>("stage")
+  machine = Machine { travel, max_speed, acceleration, corner_jump }
+  has_listened = listener.serve(
+    listen.host,
+    listen.port,
+    talk.options,
+    port => Console.line("listening on {listen.line_with_port(port)}"),
+    connection => talk.handle_connection(edit connection, machine),
+    talk.send_goodbye,
+  )
+  if not has_listened { tasks.quit(1) }
+}

@@ -1,0 +1,45 @@
+// Handles one connection: it reads each line, runs it, and sends the reply.
+import net
+import server/listener
+import ./machine { Machine }
+import ./protocol { Command }
+
+const max_line_size = 1024
+
+pub const options: listener.Options = listener.Options {
+  idle_timeout: 10m,
+  read_timeout: 60s,
+  shutdown_timeout: 4s,
+  files_per_connection: 0,
+}
+
+pub fn handle_connection(edit connection: listener.Connection, machine: Machine) {
+  loop {
+    connection.mark_idle()  // A shutdown doesn't wait for a connection that is between requests.
+    line = connection.read_line(max_line_size).utf8_lossy()
+    if line.is_blank() { continue }
+    command = protocol.parse(line) catch problem {
+      connection.send("{protocol.bad_line_reply(problem)}\n")
+
+      // The caller may be speaking another protocol, so its later lines mustn't move the stage.
+      if problem is :unknown_command { return }
+      continue
+    }
+
+    connection.send("{run_command(command, machine)}\n")
+  }
+}
+
+fn run_command(command: Command, machine: Machine) -> Text {
+  match command {
+    :limits => protocol.limits_reply(machine)
+  }
+}
+
+pub fn send_goodbye(socket: net.Conn, reason: listener.EndReason) {
+  match reason {
+    :full => _ = Net.write(socket, "error server-full\n")
+    :too_long => _ = Net.write(socket, "error line-too-long\n")
+    :draining | :idle | :stopped(_) | :closed | :aborted => {}
+  }
+}
