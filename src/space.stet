@@ -19,3 +19,20 @@ pub Point is FromText {
     Point { x: try read_coordinate(x), y: try read_coordinate(y), z: try read_coordinate(z) }
   }
 }
+
+// A box whose sides follow the axes. Its faces are part of it.
+pub data Region { low: Point, high: Point } where low.x <= high.x, low.y <= high.y, low.z <= high.z
+
+// Returns the region that has `a` and `b` at opposite corners.
+pub fn Region.spanning(a: Point, b: Point) -> Region {
+  claim result.contains(a) and result.contains(b)
+
+  Region {
+    low: Point { x: min(a.x, b.x), y: min(a.y, b.y), z: min(a.z, b.z) },
+    high: Point { x: max(a.x, b.x), y: max(a.y, b.y), z: max(a.z, b.z) },
+  }
+}
+
+pub fn Region.contains(self, point: Point) -> Bool {
+  @low.x <= point.x <= @high.x and @low.y <= point.y <= @high.y and @low.z <= point.z <= @high.z
+}

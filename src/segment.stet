@@ -1,0 +1,125 @@
+// Straight pieces of a path, and the exact test of one against a region. Their ends lie on a grid
+// that's finer than the motors' steps, so that an arc's chords can follow it closely.
+import ./space { Coordinate, max_coordinate, Point, Region }
+
+// Step n covers the fine coordinates from 16n up to 16(n + 1).
+const fine_per_step = 16
+const half_step = fine_per_step / 2
+
+type Fine = Int where -max_coordinate * fine_per_step <= it < (max_coordinate + 1) * fine_per_step
+
+pub data Vertex { x: Fine, y: Fine, z: Fine }
+
+// Returns the vertex in the middle of a step.
+pub fn Vertex.at(point: Point) -> Vertex {
+  claim result.step() == point
+
+  Vertex {
+    x: point.x * fine_per_step + half_step,
+    y: point.y * fine_per_step + half_step,
+    z: point.z * fine_per_step + half_step,
+  }
+}
+
+pub fn Vertex.step(self) -> Point {
+  Point {
+    x: @x.floor_div(fine_per_step),
+    y: @y.floor_div(fine_per_step),
+    z: @z.floor_div(fine_per_step),
+  }
+}
+
+pub data Segment { from: Vertex, to: Vertex }
+pub data Fraction { part: Int, whole: Int } where 0 <= part <= whole, whole > 0
+
+// Returns the step that the stage is on when it has come this far along the segment.
+pub fn Segment.step_at(self, fraction: Fraction) -> Point {
+  claim if fraction.part == 0 { result == @from.step() }
+  claim if fraction.part == fraction.whole { result == @to.step() }
+
+  Vertex {
+    x: interpolate(@from.x, @to.x, fraction),
+    y: interpolate(@from.y, @to.y, fraction),
+    z: interpolate(@from.z, @to.z, fraction),
+  }.step()
+}
+
+fn interpolate(from: Fine, to: Fine, fraction: Fraction) -> Fine {
+  claim never panics
+  claim min(from, to) <= result <= max(from, to)
+  claim (result - from) * fraction.whole <= (to - from) * fraction.part
+  claim (to - from) * fraction.part < (result - from + 1) * fraction.whole
+
+  from + Int((i128(to - from) * fraction.part).floor_div(fraction.whole))
+}
+
+// The part of a segment that's level with a region on one axis. It lasts from `enter / run` of the
+// way along to `leave / run`.
+data Overlap { enter: Int, leave: Int, run: Int }
+
+fn overlap(from: Fine, to: Fine, low: Coordinate, high: Coordinate) -> Overlap {
+  low_face = low * fine_per_step
+  high_face = (high + 1) * fine_per_step
+  if from <= to {
+    Overlap { enter: low_face - from, leave: high_face - from, run: to - from }
+  } else {
+    Overlap { enter: from - high_face, leave: from - low_face, run: from - to }
+  }
+}
+
+fn Overlap.is_on_segment(self) -> Bool { @enter <= @run and @leave >= 0 }
+
+fn Overlap.meets(self, other: Overlap) -> Bool {
+  @enter * other.run <= other.leave * @run and other.enter * @run <= @leave * other.run
+}
+
+// Returns whether the segment comes within half a step of the region, on all axes at once.
+pub fn Segment.touches(self, region: Region) -> Bool {
+  x = overlap(@from.x, @to.x, region.low.x, region.high.x)
+  y = overlap(@from.y, @to.y, region.low.y, region.high.y)
+  z = overlap(@from.z, @to.z, region.low.z, region.high.z)
+  x.is_on_segment()
+    and y.is_on_segment()
+    and z.is_on_segment()
+    and x.meets(y)
+    and x.meets(z)
+    and y.meets(z)
+}
+
+// `touches` misses no step that the stage could be on.
+pub proof fn touches_if_entered(segment: Segment, region: Region, fraction: Fraction) {
+  require region.contains(segment.step_at(fraction))
+  claim segment.touches(region)
+
+  Segment { from, to } = segment
+  overlap_covers(from.x, to.x, region.low.x, region.high.x, fraction)
+  overlap_covers(from.y, to.y, region.low.y, region.high.y, fraction)
+  overlap_covers(from.z, to.z, region.low.z, region.high.z, fraction)
+  x = overlap(from.x, to.x, region.low.x, region.high.x)
+  y = overlap(from.y, to.y, region.low.y, region.high.y)
+  z = overlap(from.z, to.z, region.low.z, region.high.z)
+  overlaps_meet(x, y, fraction)
+  overlaps_meet(x, z, fraction)
+  overlaps_meet(y, z, fraction)
+}
+
+spec fn Overlap.covers(self, fraction: Fraction) -> Bool {
+  @run >= 0 and @enter * fraction.whole <= @run * fraction.part <= @leave * fraction.whole
+}
+
+proof fn overlap_covers(
+  from: Fine,
+  to: Fine,
+  low: Coordinate,
+  high: Coordinate,
+  fraction: Fraction,
+) {
+  require low <= interpolate(from, to, fraction).floor_div(fine_per_step) <= high
+  claim overlap(from, to, low, high).covers(fraction)
+  claim overlap(from, to, low, high).is_on_segment()
+}
+
+proof fn overlaps_meet(a: Overlap, b: Overlap, fraction: Fraction) {
+  require a.covers(fraction) and b.covers(fraction)
+  claim a.enter * b.run <= b.leave * a.run and b.enter * a.run <= a.leave * b.run
+}
