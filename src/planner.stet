@@ -1,0 +1,161 @@
+// The queue of moves, and the stage's progress through it.
+//
+// Looking ahead comes down to one number, the reach: how far from the start of the first move the
+// stage has to be able to stop. The end of the queue limits it. So does each junction where the
+// stage must slow down, since it's slow enough there if it could stop within that lower speed's
+// braking distance of the junction.
+import ./path { Path }
+import ./ramp { Acceleration, distance_to_stop, Speed }
+import ./space { Point }
+
+pub data Move {
+  id: Int?,  // A move with no id is the first leg of the next one.
+  path: Frozen<Path>,
+  top_speed: Speed,
+  corner_speed: Speed,  // the limit at the corner where this move begins
+} where top_speed > 0
+
+pub type Planner {
+  pub readonly acceleration: Acceleration,
+  pub readonly origin: Point,  // where the first move starts, or the stage rests if there's none
+  pub readonly moves: List<Move> = [],
+  pub readonly progress: Size = 0,  // how much of the first move is done
+  pub readonly speed: Speed = 0,    // how far the last tick went
+  reach: Int = 0,
+}
+  claim if @moves.is_empty() { @progress == 0 } else { @progress < @moves[0].path.length }
+  claim is_chain(@origin, @moves)
+  claim @reach == reach_of(@moves, @acceleration)
+  claim distance_to_stop(@speed, @acceleration) <= @reach - @progress
+  claim if @moves.size > 0 { @speed <= max(@moves[0].top_speed, @acceleration) }
+
+// Each move starts on the step where the one before it ends.
+spec fn is_chain(origin: Point, moves: [Move]) -> Bool {
+  (moves.size == 0 or moves[0].path.start() == origin)
+    and every i in 1..moves.size { moves[i].path.start() == moves[i - 1].path.end() }
+}
+
+spec fn reach_of(moves: [Move], acceleration: Acceleration) -> Int {
+  claim 0 <= result <= moves.sum(move => move.path.length)
+
+  if moves.size == 0 { return 0 }
+  if moves.size == 1 { return moves[0].path.length }
+  rest = reach_of(moves[1..], acceleration)
+  speed = slower_speed(moves[0], moves[1]) else return moves[0].path.length + rest
+  moves[0].path.length + min(rest, distance_to_stop(speed, acceleration))
+}
+
+// The speed to slow to between two moves, or none if the stage can carry on as it is.
+fn slower_speed(before: Move, after: Move) -> Speed? {
+  limit = min(after.top_speed, after.corner_speed)
+  if limit < before.top_speed { limit } else { none }
+}
+
+fn look_ahead(moves: [Move], acceleration: Acceleration) -> Int {
+  claim result == reach_of(moves, acceleration)
+
+  var reach = 0
+  for i in reverse 0..moves.size {
+    invariant reach == reach_of(moves[i..], acceleration)
+
+    if i + 1 < moves.size and slower_speed(moves[i], moves[i + 1]) is some(speed) {
+      reach = min(reach, ramp.braking_distance(speed, acceleration))
+    }
+
+    reach += moves[i].path.length
+  }
+
+  reach
+}
+
+pub fn Planner.new(position: Point, acceleration: Acceleration) -> Planner {
+  Planner { origin: position, acceleration }
+}
+
+pub fn Planner.position(self) -> Point {
+  if @moves.is_empty() { @origin } else { @moves[0].path.step_at(@progress) }
+}
+
+// Where the stage will be once the queue has run dry.
+pub fn Planner.destination(self) -> Point {
+  if @moves.is_empty() { @origin } else { @moves[@moves.size - 1].path.end() }
+}
+
+pub spec fn Planner.distance_left(self) -> Int { @moves.sum(move => move.path.length) - @progress }
+
+// If no more moves ever came, the stage could stop by the end of those that it has.
+pub proof fn always_has_room_to_stop(planner: Planner) {
+  claim distance_to_stop(planner.speed, planner.acceleration) <= planner.distance_left()
+}
+
+pub fn Planner.push(edit self, take move: Move) {
+  proved require move.path.start() == @destination()
+  claim identical(@moves, old @moves + [move])
+  claim @position() == old @position() and @speed == old @speed
+
+  proof pushing_keeps_reach(@moves, move, @acceleration)
+  @moves.push(move)
+  @reach = look_ahead(@moves, @acceleration)
+}
+
+// Moves the stage for one tick, and returns the moves that it finished.
+pub fn Planner.tick(edit self, is_braking: Bool) -> List<Move> {
+  // The speed is how far the stage really goes, and it keeps to the acceleration limit.
+  claim @distance_left() == old @distance_left() - @speed
+  claim old @speed - @acceleration <= @speed <= old @speed + @acceleration
+
+  // It brakes as hard as it may when it's told to, and otherwise it never stalls.
+  claim if is_braking { @speed == max(old @speed - @acceleration, 0) }
+  claim if not is_braking and old @moves.size > 0 { @speed > 0 }
+
+  // It keeps to the speed of each move that it covers any of, and of each corner that it reaches.
+  claim every move in result { @speed <= move.top_speed }
+  claim if @progress > 0 { @speed <= @moves[0].top_speed }
+  claim every i in 1..old @moves.size {
+    if i <= result.size { @speed <= max((old @moves)[i].corner_speed, @acceleration) }
+  }
+
+  // Moves finish in order, and the stage is still bound for the same step.
+  claim identical(result + @moves, old @moves)
+  claim @destination() == old @destination()
+
+  wanted = if is_braking or @moves.is_empty() { 0 } else { @moves[0].top_speed }
+  @speed = ramp.next_speed(@speed, wanted, @reach - @progress, @acceleration)
+  @progress += @speed
+
+  var finished = List<Move>()
+  while @moves.size > 0 and @progress >= @moves[0].path.length {
+    invariant identical(finished + @moves, old @moves)
+    invariant is_chain(@origin, @moves)
+    invariant if @moves.size == 0 { @origin == old @destination() }
+    invariant @moves.sum(move => move.path.length) - @progress == old @distance_left() - @speed
+    invariant distance_to_stop(@speed, @acceleration) <= reach_of(@moves, @acceleration) - @progress
+    invariant every move in finished { @speed <= move.top_speed }
+    invariant if @moves.size > 0 { @speed <= max(@moves[0].top_speed, @acceleration) }
+    invariant if @moves.size > 0 and @progress > 0 { @speed <= @moves[0].top_speed }
+    invariant every i in 1..old @moves.size {
+      if i <= finished.size { @speed <= max((old @moves)[i].corner_speed, @acceleration) }
+    }
+
+    proof if @moves.size > 1 and slower_speed(@moves[0], @moves[1]) is some(limit) {
+      ramp.faster_needs_more_room(@speed, limit, @acceleration)
+    }
+
+    move = @moves.remove(0)
+    @progress -= move.path.length
+    @origin = move.path.end()
+    finished.push(move)
+  }
+
+  if finished.size > 0 { @reach = look_ahead(@moves, @acceleration) }
+  finished
+}
+
+proof fn pushing_keeps_reach(moves: [Move], move: Move, acceleration: Acceleration) {
+  claim reach_of(moves + [move], acceleration) >= reach_of(moves, acceleration)
+
+  if moves.size > 1 {
+    pushing_keeps_reach(moves[1..], move, acceleration)
+    prove identical((moves + [move])[1..], moves[1..] + [move])
+  }
+}

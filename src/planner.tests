@@ -1,0 +1,71 @@
+import ./fixtures { at, NearPoint }
+
+const step = path.units_per_step
+
+fn at_rest() -> Planner { Planner(at(0, 0, 0), acceleration: step) }
+
+// Speeds here are in steps a tick.
+fn Planner.push_line(edit self, to: Point, top: Int, corner: Int) {
+  @push(Move {
+    id: none,
+    path: Frozen.of(path.line(@destination(), to)),
+    top_speed: top * step,
+    corner_speed: corner * step,
+  })
+}
+
+// Runs the queue dry, and returns how many whole steps each tick went.
+fn Planner.run(edit self) -> List<Int> {
+  var speeds = List<Int>()
+  while not @moves.is_empty() {
+    _ = @tick(is_braking: false)
+    speeds.push(@speed / step)
+  }
+
+  speeds
+}
+
+test "a move speeds up, cruises and stops on its step" {
+  var planner = at_rest()
+  planner.push_line(at(15, 0, 0), top: 3, corner: 0)
+  expect planner.run() == [1, 2, 3, 3, 3, 2, 1]
+  expect planner.position() == at(15, 0, 0)
+}
+
+test "a line in many pieces runs as the whole line does" {
+  var planner = at_rest()
+  for x in 1..=15 { planner.push_line(at(x, 0, 0), top: 3, corner: 3) }
+  expect planner.run() == [1, 2, 3, 3, 3, 2, 1]
+}
+
+test "the stage slows down before a corner" {
+  var planner = at_rest()
+  planner.push_line(at(19, 0, 0), top: 4, corner: 0)
+  planner.push_line(at(19, 17, 0), top: 4, corner: 2)
+  expect planner.run() == [1, 2, 3, 4, 4, 3, 2, 3, 4, 4, 3, 2, 1]
+}
+
+test "the stage slows down before a slower move" {
+  var planner = at_rest()
+  planner.push_line(at(19, 0, 0), top: 4, corner: 0)
+  planner.push_line(at(24, 0, 0), top: 2, corner: 9)
+  expect planner.run() == [1, 2, 3, 4, 4, 3, 2, 2, 2, 1]
+}
+
+test "a move that arrives while the stage is braking lets it speed up again" {
+  var planner = at_rest()
+  planner.push_line(at(9, 0, 0), top: 3, corner: 0)
+  for _ in 0..4 { _ = planner.tick(is_braking: false) }
+  expect planner.speed == 2 * step
+
+  planner.push_line(at(17, 0, 0), top: 3, corner: 3)
+  expect planner.run() == [3, 3, 2, 1]
+}
+
+test "lines whose lengths aren't whole steps leave no drift" (points: [NearPoint]) {
+  var planner = at_rest()
+  for point in points { planner.push_line(point.point(), top: 5, corner: 5) }
+  planner.push_line(at(1, 2, 3), top: 5, corner: 5)
+  _ = planner.run()
+  expect planner.position() == at(1, 2, 3)
+}
