@@ -1,7 +1,12 @@
-// What the stage's mechanics can do.
+// What the stage's mechanics can do, and the speeds that follow from that.
+import ./course { Course }
+import ./ramp { Acceleration, Speed }
 import ./space { Point }
 
 const max_travel = 2_000_000
+
+// One step a second, as a `Speed`.
+pub const step_per_second = 1000
 
 // The far corner of the space that the stage can reach. The near one is 0,0,0.
 pub type Travel = Point
@@ -17,6 +22,40 @@ pub data Machine {
   acceleration: StepsPerSecondSquared = 500_000,
   // The sudden change of velocity that the motors can follow at a corner.
   corner_jump: StepsPerSecond = 5_000,
-}
+} where can_reverse_at_a_crawl(acceleration, corner_jump)
 
 pub const standard = Machine {}
+
+// The planner takes any corner at a speed that one tick can stop, so the motors have to allow that.
+pub fn can_reverse_at_a_crawl(acceleration: StepsPerSecondSquared, jump: StepsPerSecond) -> Bool {
+  2 * acceleration <= jump * step_per_second
+}
+
+// Changing speed gets 4/5 of the acceleration limit, and turning gets 3/5. They act at right
+// angles, so the stage can brake its hardest on its tightest curve and stay within the limit.
+pub fn Machine.path_acceleration(self) -> Acceleration { @acceleration * 4 / 5 }
+
+fn Machine.turning_speed(self, radius: F64) -> F64 {
+  (F64(@acceleration) * 3.0 / 5.0 * radius).sqrt()
+}
+
+// Returns the speed that was asked for, or less if the course bends too tightly for that.
+pub fn Machine.top_speed(self, course: Course, requested: StepsPerSecond) -> Speed {
+  claim result <= requested * step_per_second
+
+  slower_of(requested, @turning_speed(course.bend_radius))
+}
+
+pub fn Machine.corner_speed(self, before: Course, after: Course) -> Speed {
+  change = before.exit.change_to(after.entry)  // If it's 0, both limits below are infinite.
+
+  // Slight corners that come close together add up to a curve, so they're held to its speed too.
+  radius = min(before.path.steps(), after.path.steps()) / change
+  slower_of(@max_speed, min(F64(@corner_jump) / change, @turning_speed(radius)))
+}
+
+fn slower_of(limit: StepsPerSecond, steps_per_second: F64) -> Speed {
+  claim result <= limit * step_per_second
+
+  (steps_per_second * F64(step_per_second)).floor().to_int_clamped(0, limit * step_per_second)
+}

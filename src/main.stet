@@ -3,7 +3,9 @@ import cli
 import net
 import tasks
 import server/listener
-import ./machine { Machine, standard, StepsPerSecond, StepsPerSecondSquared, Travel }
+import ./machine {
+  can_reverse_at_a_crawl, Machine, standard, StepsPerSecond, StepsPerSecondSquared, Travel,
+}
 import ./talk
 
 // A motion controller for a simulated three-axis stage.
@@ -14,6 +16,8 @@ data Options is cli.Cli {
   acceleration: StepsPerSecondSquared = standard.acceleration,  // in steps a second squared
   corner_jump: StepsPerSecond = standard.corner_jump,  // how much a corner may change the velocity
 }
+  where can_reverse_at_a_crawl(acceleration, corner_jump),
+    "--acceleration can be at most 500 times --corner-jump"
 
 // The exit code is 2 for a bad option, and 1 for any other failure.
 fn main() {

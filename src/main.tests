@@ -19,7 +19,13 @@ test "the limits come from the options" with scenarios {
 }
 
 test "a bad option stops the server from starting" with scenarios {
-  option = each("--travel 1,2", "--travel 1,2,-3", "--max-speed 0", "--acceleration 0")
+  option = each(
+    "--travel 1,2",
+    "--travel 1,2,-3",
+    "--max-speed 0",
+    "--acceleration 0",
+    "--corner-jump 999",
+  )
   scenarios.run(main, autostart: false, () => {
     expect run_command("--listen 127.0.0.1:8090 {option}").exit_code == 2
   })

@@ -28,6 +28,7 @@ pub fn line(from: Point, to: Point) -> Path {
   Path(from, [], to, steps)
 }
 
+pub fn Path.steps(self) -> F64 { F64(@length) / F64(units_per_step) }
 pub fn Path.start(self) -> Point { @vertices[0].step() }
 pub fn Path.end(self) -> Point { @vertices[@vertices.size - 1].step() }
 

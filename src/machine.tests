@@ -1,0 +1,27 @@
+import ./fixtures { at }
+
+// In steps a second, between a long line along X that ends at 0,0,0 and one from there to `to`.
+fn speed_turning_to(to: Point) -> Int {
+  corner = at(0, 0, 0)
+  standard.corner_speed(course.line(at(-50_000, 0, 0), corner), course.line(corner, to))
+    / step_per_second
+}
+
+test "the sharper the corner, the slower it's taken" {
+  expect speed_turning_to(at(50_000, 0, 0)) == 100_000
+  expect speed_turning_to(at(50_000, 1_000, 0)) == 100_000
+  expect speed_turning_to(at(50_000, 50_000, 0)) == 6_532  // 5000 / (2 sin 22.5°)
+  expect speed_turning_to(each(at(0, 50_000, 0), at(0, 0, -50_000))) == 3_535  // 5000 / √2
+  expect speed_turning_to(at(-50_000, 0, 0)) == 2_500
+}
+
+test "a slight corner onto a short line is taken as a curve" {
+  // It turns by 1/100 of a radian in 100 steps, as a circle of radius 10,000 does.
+  expect speed_turning_to(at(100, 1, 0)) / 100 == 547
+}
+
+test "a move that goes nowhere can't hide a corner" { expect speed_turning_to(at(0, 0, 0)) == 0 }
+
+test "a line runs at the speed that was asked for" {
+  expect standard.top_speed(course.line(at(0, 0, 0), at(1, 2, 3)), 777) == 777 * step_per_second
+}
