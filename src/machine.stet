@@ -1,7 +1,7 @@
 // What the stage's mechanics can do, and the speeds that follow from that.
 import ./course { Course }
 import ./ramp { Acceleration, Speed }
-import ./space { Point }
+import ./space { Point, Region }
 
 const max_travel = 2_000_000
 
@@ -25,6 +25,14 @@ pub data Machine {
 } where can_reverse_at_a_crawl(acceleration, corner_jump)
 
 pub const standard = Machine {}
+
+pub fn Machine.workspace(self) -> Region {
+  Region { low: Point { x: 0, y: 0, z: 0 }, high: @travel }
+}
+
+// Where the home switches are: at the start of X and Y, and the top of Z.
+pub fn Machine.home(self) -> Point { Point { x: 0, y: 0, z: @travel.z } }
+pub fn Machine.homing_speed(self) -> StepsPerSecond { @max_speed.ceil_div(2) }
 
 // The planner takes any corner at a speed that one tick can stop, so the motors have to allow that.
 pub fn can_reverse_at_a_crawl(acceleration: StepsPerSecondSquared, jump: StepsPerSecond) -> Bool {

@@ -118,6 +118,8 @@ pub fn Planner.tick(edit self, is_braking: Bool) -> List<Move> {
   // Moves finish in order, and the stage is still bound for the same step.
   claim identical(result + @moves, old @moves)
   claim @destination() == old @destination()
+  claim @origin
+    == if result.size == 0 { old @origin } else { (old @moves)[result.size - 1].path.end() }
 
   wanted = if is_braking or @moves.is_empty() { 0 } else { @moves[0].top_speed }
   @speed = ramp.next_speed(@speed, wanted, @reach - @progress, @acceleration)
@@ -126,6 +128,8 @@ pub fn Planner.tick(edit self, is_braking: Bool) -> List<Move> {
   var finished = List<Move>()
   while @moves.size > 0 and @progress >= @moves[0].path.length {
     invariant identical(finished + @moves, old @moves)
+    invariant @origin
+      == if finished.size == 0 { old @origin } else { (old @moves)[finished.size - 1].path.end() }
     invariant is_chain(@origin, @moves)
     invariant if @moves.size == 0 { @origin == old @destination() }
     invariant @moves.sum(move => move.path.length) - @progress == old @distance_left() - @speed

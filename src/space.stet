@@ -7,6 +7,19 @@ pub data Point { x: Coordinate, y: Coordinate, z: Coordinate }
 
 pub fn read_coordinate(text: Str) -> Coordinate? { Coordinate.of(try text.to_int()) }
 
+// Returns none if the sum is too far out to be a Point.
+pub fn Point.plus(self, offset: Point) -> Point? {
+  claim if result is some(sum) {
+    sum.x == @x + offset.x and sum.y == @y + offset.y and sum.z == @z + offset.z
+  }
+
+  Point {
+    x: try Coordinate.of(@x + offset.x),
+    y: try Coordinate.of(@y + offset.y),
+    z: try Coordinate.of(@z + offset.z),
+  }
+}
+
 pub Point is Shown {
   fn text(self) -> Text { "{@x},{@y},{@z}" }
 }

@@ -1,0 +1,150 @@
+// The stage's rules: which moves it accepts, and what becomes of them.
+import ./course { Course }
+import ./machine { Machine, StepsPerSecond }
+import ./path { Path }
+import ./planner { Move, Planner }
+import ./space { Point }
+
+pub type Shape = line(to: Point) | jog(offset: Point)
+
+pub data Order {
+  shape: Shape,
+  speed: Int,           // in steps a second
+  from: Point? = none,  // where the caller expects the move to start
+}
+
+pub type Refusal = not_homed | busy | bad_speed | wrong_start | out_of_travel | queue_full
+
+pub type Report = done(id: Int, at: Point)
+
+pub type Homing = unhomed | homing | homed
+
+pub const max_queued_moves = 1000
+
+pub type Stage {
+  pub readonly machine: Machine,
+  pub readonly planner: Planner,
+  pub readonly homing: Homing = :unhomed,
+  pub readonly last_id: Int = 0,  // Moves are numbered from 1.
+  last_course: Course? = none,
+}
+  claim @planner.acceleration <= @machine.acceleration
+  claim @machine.workspace().contains(@planner.origin)
+  claim every move in @planner.moves { move.path.never_leaves(@machine.workspace()) }
+
+pub proof fn never_crashes(stage: Stage) {
+  claim stage.machine.workspace().contains(stage.planner.position())
+}
+
+// `position` is where the simulated table happens to be when the power comes on.
+pub fn Stage.new(machine: Machine, position: Point) -> Stage {
+  require machine.workspace().contains(position)
+
+  Stage { machine, planner: Planner(position, machine.path_acceleration()) }
+}
+
+// Lifts Z to the top, and then travels to the X and Y switches. Returns the move's id.
+pub fn Stage.home(edit self) -> Int fails Refusal {
+  claim if fails { identical(self, old self) }
+  claim if succeeds { @planner.destination() == @machine.home() }
+
+  if not @planner.moves.is_empty() { fail :busy }
+  here = @planner.destination()
+  above = Point { ..here, z: @machine.home().z }
+  lift = course.line(here, above)
+  traverse = course.line(above, @machine.home())
+  @check_path(lift.path)
+  @check_path(traverse.path)
+
+  @homing = :homing
+  @last_id += 1
+  @push(none, lift, @machine.homing_speed())
+  @push(@last_id, traverse, @machine.homing_speed())
+  @last_id
+}
+
+// Adds a move to the end of the queue, and returns its id.
+pub fn Stage.queue(edit self, order: Order) -> Int fails Refusal {
+  claim if fails { identical(self, old self) }
+  claim if old @homing is not :homed { fails }
+  claim if succeeds {
+    @planner.moves.last() is some(move)
+      and identical(@planner.moves, old @planner.moves + [move])
+      and move.id == result
+      and move.top_speed <= order.speed * 1000
+      and order.shape.leads(old @planner.destination(), move.path.step_at(move.path.length))
+  }
+
+  if @homing is not :homed { fail :not_homed }
+  if not (1 <= order.speed <= @machine.max_speed) { fail :bad_speed }
+  start = @planner.destination()
+  if order.from is some(expected) and expected != start { fail :wrong_start }
+  if @planner.moves.size >= max_queued_moves { fail :queue_full }
+  route = order.shape.course_from(start)
+  @check_path(route.path)
+
+  @last_id += 1
+  @push(@last_id, route, order.speed)
+  @last_id
+}
+
+spec fn Shape.leads(self, start: Point, end: Point) -> Bool {
+  match self {
+    :line(to) => end == to
+    :jog(by) => end.x - start.x == by.x and end.y - start.y == by.y and end.z - start.z == by.z
+  }
+}
+
+fn Shape.course_from(self, start: Point) -> Course fails Refusal {
+  claim if succeeds {
+    result.path.start() == start and @leads(start, result.path.end())
+  }
+
+  match self {
+    :line(to) => course.line(start, to)
+    :jog(offset) => course.line(start, start.plus(offset) else fail :out_of_travel)
+  }
+}
+
+spec fn Stage.allows(self, point: Point) -> Bool { @machine.workspace().contains(point) }
+
+spec fn Stage.is_safe(self, path: Path) -> Bool { path.never_leaves(@machine.workspace()) }
+
+fn Stage.check_path(self, path: Path) fails Refusal {
+  claim if succeeds { @is_safe(path) }
+
+  if not path.is_inside(@machine.workspace()) { fail :out_of_travel }
+}
+
+fn Stage.push(edit self, id: Int?, take route: Course, speed: StepsPerSecond) {
+  proved require route.path.start() == @planner.destination() and @is_safe(route.path)
+
+  @planner.push(Move {
+    id,
+    path: route.path,
+    top_speed: @machine.top_speed(route, speed),
+    corner_speed: if @last_course is some(before) {
+      @machine.corner_speed(before, route)
+    } else {
+      0
+    },
+  })
+
+  @last_course = route
+}
+
+// Whether ticks would change nothing.
+pub fn Stage.is_at_rest(self) -> Bool { @planner.speed == 0 and @planner.moves.is_empty() }
+
+// Runs the stage for a millisecond, and reports the moves that ended in it.
+pub fn Stage.tick(edit self) -> List<Report> {
+  claim (@planner.speed - old @planner.speed).abs() <= @machine.acceleration
+
+  prove every move in @planner.moves { @allows(move.path.end()) } by {
+    prove @allows(move.path.step_at(move.path.length))
+  }
+
+  finished = @planner.tick(is_braking: false)
+  if @homing is :homing and @planner.moves.is_empty() { @homing = :homed }
+  finished.filter_map(move => Report.done(try move.id, move.path.end()))
+}
