@@ -1,5 +1,5 @@
 // These tests run the real main on a simulated network and clock.
-import server/scenarios { checkpoint, run_command, send_sigterm, write_bytes }
+import server/scenarios { checkpoint, run_command, send_sigterm, wait, write_bytes }
 
 fn with_server(options: [Str] = [], scenario: fn()) {
   scenarios.run(main, settings: options + ["--listen", "127.0.0.1:8090"], scenario)
@@ -9,6 +9,79 @@ fn with_server(options: [Str] = [], scenario: fn()) {
 // 100 ms of the simulated time.
 fn ask(connection: Str, line: Str) -> Text {
   write_bytes(connection, "{line}\n", 1s).bytes().utf8_lossy().trim_suffix("\n")
+}
+
+// Homing is move 1, and leaves the stage at 0,0,50000.
+fn with_homed_server(scenario: fn()) {
+  with_server(["--start", "0,0,50000"], () => {
+    expect ask("setup", "home") == "ok 1"
+    scenario()
+  })
+}
+
+// Returns the values of the named fields of one status reply, with spaces between them.
+fn status(names: [Str]) -> Text {
+  reply = ask("poller", "status")
+  var values = List<Str>()
+  for word in reply.words() {
+    if word.cut('=') is (name, some(value)) and names.has(name) { values.push(value) }
+  }
+
+  values.join(" ")
+}
+
+fn position() -> Point {
+  Point.read(status(["position"])) else panic("the stage isn't homed")
+}
+
+test "the position is unknown, and moves are refused, until homing ends" with scenarios {
+  with_server(() => {
+    expect ask("a", "status")
+      .starts_with("ok state=unhomed position=unknown speed=0 queued=0 time=")
+    expect ask("a", "line 1,2,3 1000") == "error not-homed"
+    expect ask("a", "home") == "ok 1"
+    expect status(["state", "position", "queued"]) == "homing unknown 1"
+    expect ask("a", "home") == "error busy"
+    wait(5s)
+    expect status(["state", "position", "queued"]) == "idle 0,0,50000 0"
+  })
+}
+
+test "a caller can poll the stage as it travels" with scenarios {
+  with_homed_server(() => {
+    expect ask("a", "line 20000,0,50000 10000\njog 0,5,-7 10000") == "ok 2\nok 3"
+    wait(900ms)
+    expect 9_800 <= position().x <= 10_000  // after a second at 10,000, less the time to speed up
+    expect status(["state", "speed", "queued"]) == "moving 10000 2"
+    wait(1s)
+    expect status(["state", "position", "speed"]) == "idle 20000,5,49993 0"
+  })
+}
+
+test "with `from`, the moves that were sent behind a refused one are refused too" with scenarios {
+  with_homed_server(() => {
+    expect ask("a", "line -5,0,0 100 from 0,0,50000\nline 5,5,0 100 from -5,0,0")
+      == "error out-of-travel\nerror wrong-start"
+    expect ask("a", "line 5,5,0 0") == "error bad-speed"
+  })
+}
+
+test "callers that jog at once each get their own move" with scenarios {
+  with_homed_server(() => {
+    replies =
+      simulate(only: [], () => tasks.map_index(3, i => ask("caller-{i}", "jog 10,1,0 9000")))
+    expect replies.sorted() == ["ok 2", "ok 3", "ok 4"]
+    wait(100ms)
+    expect status(["position"]) == "30,3,50000"
+  })
+}
+
+test "of callers that move from the same step at once, one is accepted" with scenarios {
+  with_homed_server(() => {
+    line = "jog 10,0,0 9000 from 0,0,50000"
+    replies = simulate(only: [], () => tasks.map_index(3, i => ask("caller-{i}", line)))
+    expect replies.sorted() == ["error wrong-start", "error wrong-start", "ok 2"]
+  })
 }
 
 test "the limits come from the options" with scenarios {
@@ -25,6 +98,7 @@ test "a bad option stops the server from starting" with scenarios {
     "--max-speed 0",
     "--acceleration 0",
     "--corner-jump 999",
+    "--start 0,0,50001",
   )
   scenarios.run(main, autostart: false, () => {
     expect run_command("--listen 127.0.0.1:8090 {option}").exit_code == 2

@@ -1,7 +1,7 @@
 // Handles one connection: it reads each line, runs it, and sends the reply.
 import net
 import server/listener
-import ./machine { Machine }
+import ./controller
 import ./protocol { Command }
 
 const max_line_size = 1024
@@ -13,7 +13,7 @@ pub const options: listener.Options = listener.Options {
   files_per_connection: 0,
 }
 
-pub fn handle_connection(edit connection: listener.Connection, machine: Machine) {
+pub fn handle_connection(edit connection: listener.Connection) {
   loop {
     connection.mark_idle()  // A shutdown doesn't wait for a connection that is between requests.
     line = connection.read_line(max_line_size).utf8_lossy()
@@ -26,13 +26,17 @@ pub fn handle_connection(edit connection: listener.Connection, machine: Machine)
       continue
     }
 
-    connection.send("{run_command(command, machine)}\n")
+    reply = run_command(command) catch refusal { protocol.refusal_reply(refusal) }
+    connection.send("{reply}\n")
   }
 }
 
-fn run_command(command: Command, machine: Machine) -> Text {
+fn run_command(command: Command) -> Text {
   match command {
-    :limits => protocol.limits_reply(machine)
+    :limits => controller.observe(now => protocol.limits_reply(now.stage.machine))
+    :status => controller.observe(now => protocol.status_reply(now.stage, now.ticks))
+    :home => "ok {controller.command(stage => stage.home())}"
+    :move(order) => "ok {controller.command(stage => stage.queue(order))}"
   }
 }
 

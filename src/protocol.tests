@@ -1,0 +1,24 @@
+import ./fixtures { at }
+
+test "a move has a shape, a speed and perhaps a start" {
+  expect parse("line 1,2,3 40") == :move(Order { shape: :line(at(1, 2, 3)), speed: 40 })
+  expect parse("  jog -1,0,+2  5 from 7,8,9")
+    == :move(Order { shape: :jog(at(-1, 0, 2)), speed: 5, from: at(7, 8, 9) })
+}
+
+test "a move with a part that's missing, extra or unreadable isn't run" {
+  line = each(
+    "line",
+    "line 1,2,3",
+    "line 1,2 9",
+    "line 1,2,3 fast",
+    "line 1,2,3 9 9",
+    "line 1,2,3 9 from",
+    "line 1,2,3 9 from 1,2",
+  )
+  expect parse(line) fails :usage("line X,Y,Z SPEED [from X,Y,Z]")
+}
+
+test "no line makes the parser panic" (line: Text) {
+  _ = parse(line) catch _ {}
+}
