@@ -84,6 +84,31 @@ test "of callers that move from the same step at once, one is accepted" with sce
   })
 }
 
+test "one caller's clamp stops another's move" with scenarios {
+  with_homed_server(() => {
+    expect ask("a", "clamp vise 200,90,50000 100,0,0") == "ok"
+    expect ask("a", "clamp vise 7,7,7 8,8,8") == "error name-taken"
+    expect ask("b", "clamps") == "ok vise=100,0,0:200,90,50000"
+    expect ask("b", "jog 300,0,0 1000") == "error crosses-clamp vise"
+    expect status(["state", "position"]) == "idle 0,0,50000"
+    expect ask("b", "unclamp vise\nunclamp vise\nclamps") == "ok\nerror no-such-clamp\nok"
+    expect ask("b", "jog 300,0,0 1000") == "ok 2"
+  })
+}
+
+test "a clamp and a move that cross can't both be accepted" with scenarios {
+  with_homed_server(() => {
+    replies = simulate(
+      only: [],
+      () => tasks.all(
+        () => ask("a", "clamp vise 100,0,0 200,90,50000"),
+        () => ask("b", "jog 300,0,0 1"),
+      ),
+    )
+    expect replies is ("ok", "error crosses-clamp vise") | ("error in-the-way", "ok 2")
+  })
+}
+
 test "the limits come from the options" with scenarios {
   with_server(["--travel", "10,20,30", "--max-speed", "40"], () => {
     expect ask("a", "limits")

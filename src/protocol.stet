@@ -1,11 +1,20 @@
 // The lines that callers send and receive. README.md describes them.
 import ./machine { Machine, step_per_second }
-import ./space { Point }
-import ./stage { Order, Refusal, Shape, Stage }
+import ./space { Point, Region }
+import ./stage { Clamp, Order, Refusal, Shape, Stage }
 
-pub type Command = limits | status | home | move(Order)
+pub type Command =
+  | limits
+  | status
+  | home
+  | move(Order)
+  | clamp(Clamp)
+  | unclamp(name: Text)
+  | clamps
 
 pub type BadLine = unknown_command | usage(Text)
+
+const max_name_size = 64
 
 // How each command is written.
 const usages: List<Text> = [
@@ -14,6 +23,9 @@ const usages: List<Text> = [
   "home",
   "line X,Y,Z SPEED [from X,Y,Z]",
   "jog DX,DY,DZ SPEED [from X,Y,Z]",
+  "clamp NAME X,Y,Z X,Y,Z",
+  "unclamp NAME",
+  "clamps",
 ]
 
 pub fn parse(line: Str) -> Command fails BadLine {
@@ -30,8 +42,20 @@ fn read_command(words: [Str]) -> Command? {
     ["home"] => :home
     ["line", to, ..] => read_move(:line(try Point.read(to)), words[2..])
     ["jog", offset, ..] => read_move(:jog(try Point.read(offset)), words[2..])
+    ["clamp", name, a, b] => {
+      region = Region.spanning(try Point.read(a), try Point.read(b))
+      :clamp(Clamp { name: try read_name(name), region })
+    }
+    ["unclamp", name] => :unclamp(try read_name(name))
+    ["clamps"] => :clamps
     else => none
   }
+}
+
+// Other callers see a name in their replies, so it mustn't be able to pass for anything else there.
+fn read_name(word: Str) -> Text? {
+  is_plain = word.bytes.all(byte => byte is 'a'..='z' | 'A'..='Z' | '0'..='9' | '-' | '_')
+  if is_plain and word.size <= max_name_size { word } else { none }
 }
 
 // Reads the words that every kind of move ends with.
@@ -65,8 +89,22 @@ fn refusal_words(refusal: Refusal) -> Text {
     :bad_speed => "bad-speed"
     :wrong_start => "wrong-start"
     :out_of_travel => "out-of-travel"
+    :crosses_clamp(name) => "crosses-clamp {name}"
     :queue_full => "queue-full"
+    :name_taken => "name-taken"
+    :too_many_clamps => "too-many-clamps"
+    :in_the_way => "in-the-way"
+    :no_such_clamp => "no-such-clamp"
   }
+}
+
+pub fn clamps_reply(clamps: [Clamp]) -> Text {
+  var reply = "ok"
+  for clamp in clamps {
+    reply.add(" {clamp.name}={clamp.region.low}:{clamp.region.high}")
+  }
+
+  reply
 }
 
 pub fn status_reply(stage: Stage, time_ms: Int) -> Text {

@@ -22,3 +22,8 @@ test "a move with a part that's missing, extra or unreadable isn't run" {
 test "no line makes the parser panic" (line: Text) {
   _ = parse(line) catch _ {}
 }
+
+test "a clamp's name is short and plain" {
+  name = each("a=b", "a\u{1b}", "é", "n".repeat(65))
+  expect parse("clamp {name} 0,0,0 1,1,1") fails :usage(_)
+}

@@ -3,7 +3,7 @@ import ./course { Course }
 import ./machine { Machine, StepsPerSecond }
 import ./path { Path }
 import ./planner { Move, Planner }
-import ./space { Point }
+import ./space { Point, Region }
 
 pub type Shape = line(to: Point) | jog(offset: Point)
 
@@ -13,27 +13,58 @@ pub data Order {
   from: Point? = none,  // where the caller expects the move to start
 }
 
-pub type Refusal = not_homed | busy | bad_speed | wrong_start | out_of_travel | queue_full
+pub data Clamp { name: Text, region: Region }
+
+pub type Refusal =
+  | not_homed
+  | busy
+  | bad_speed
+  | wrong_start
+  | out_of_travel
+  | crosses_clamp(name: Text)
+  | queue_full
+  | name_taken
+  | too_many_clamps
+  | in_the_way
+  | no_such_clamp
 
 pub type Report = done(id: Int, at: Point)
 
 pub type Homing = unhomed | homing | homed
 
 pub const max_queued_moves = 1000
+pub const max_clamps = 256
 
 pub type Stage {
   pub readonly machine: Machine,
   pub readonly planner: Planner,
+  pub readonly clamps: List<Clamp> = [],
   pub readonly homing: Homing = :unhomed,
   pub readonly last_id: Int = 0,  // Moves are numbered from 1.
   last_course: Course? = none,
 }
   claim @planner.acceleration <= @machine.acceleration
-  claim @machine.workspace().contains(@planner.origin)
-  claim every move in @planner.moves { move.path.never_leaves(@machine.workspace()) }
+  claim is_free(@planner.origin, @machine, @clamps)
+  claim every move in @planner.moves { is_safe(move.path, @machine, @clamps) }
 
+spec fn is_free(point: Point, machine: Machine, clamps: [Clamp]) -> Bool {
+  machine.workspace().contains(point) and every clamp in clamps { not clamp.region.contains(point) }
+}
+
+spec fn is_safe(path: Path, machine: Machine, clamps: [Clamp]) -> Bool {
+  path.never_leaves(machine.workspace())
+    and every clamp in clamps { path.never_enters(clamp.region) }
+}
+
+// Whatever callers have done, the stage is within its travel and outside every clamp.
 pub proof fn never_crashes(stage: Stage) {
-  claim stage.machine.workspace().contains(stage.planner.position())
+  spec at = stage.planner.position()
+  spec travel = stage.machine.travel
+  claim 0 <= at.x <= travel.x and 0 <= at.y <= travel.y and 0 <= at.z <= travel.z
+  claim every clamp in stage.clamps {
+    Region { low, high } = clamp.region
+    at.x < low.x or at.y < low.y or at.z < low.z or at.x > high.x or at.y > high.y or at.z > high.z
+  }
 }
 
 // `position` is where the simulated table happens to be when the power comes on.
@@ -106,18 +137,20 @@ fn Shape.course_from(self, start: Point) -> Course fails Refusal {
   }
 }
 
-spec fn Stage.allows(self, point: Point) -> Bool { @machine.workspace().contains(point) }
-
-spec fn Stage.is_safe(self, path: Path) -> Bool { path.never_leaves(@machine.workspace()) }
-
 fn Stage.check_path(self, path: Path) fails Refusal {
-  claim if succeeds { @is_safe(path) }
+  claim if succeeds { is_safe(path, @machine, @clamps) }
 
   if not path.is_inside(@machine.workspace()) { fail :out_of_travel }
+  for index, clamp in @clamps {
+    invariant every earlier in @clamps[..index] { path.never_enters(earlier.region) }
+
+    if path.touches(clamp.region) { fail :crosses_clamp(clamp.name) }
+  }
 }
 
 fn Stage.push(edit self, id: Int?, take route: Course, speed: StepsPerSecond) {
-  proved require route.path.start() == @planner.destination() and @is_safe(route.path)
+  proved require route.path.start() == @planner.destination()
+    and is_safe(route.path, @machine, @clamps)
 
   @planner.push(Move {
     id,
@@ -133,6 +166,29 @@ fn Stage.push(edit self, id: Int?, take route: Course, speed: StepsPerSecond) {
   @last_course = route
 }
 
+// A clamp can't be put where the stage is, or across any part of a move that hasn't finished.
+pub fn Stage.add_clamp(edit self, take clamp: Clamp) fails Refusal {
+  claim if fails { identical(self, old self) } else { @clamps == old @clamps + [clamp] }
+
+  if @clamps.any(other => other.name == clamp.name) { fail :name_taken }
+  if @clamps.size >= max_clamps { fail :too_many_clamps }
+  if clamp.region.contains(@planner.origin) { fail :in_the_way }
+  for index, move in @planner.moves {
+    invariant every earlier in @planner.moves[..index] { earlier.path.never_enters(clamp.region) }
+
+    if move.path.touches(clamp.region) { fail :in_the_way }
+  }
+
+  @clamps.push(clamp)
+}
+
+pub fn Stage.remove_clamp(edit self, name: Str) fails Refusal {
+  claim every clamp in old @clamps { clamp.name == name or @clamps.has(clamp) }
+
+  if not @clamps.any(clamp => clamp.name == name) { fail :no_such_clamp }
+  @clamps.retain(clamp => clamp.name != name)
+}
+
 // Whether ticks would change nothing.
 pub fn Stage.is_at_rest(self) -> Bool { @planner.speed == 0 and @planner.moves.is_empty() }
 
@@ -140,8 +196,8 @@ pub fn Stage.is_at_rest(self) -> Bool { @planner.speed == 0 and @planner.moves.i
 pub fn Stage.tick(edit self) -> List<Report> {
   claim (@planner.speed - old @planner.speed).abs() <= @machine.acceleration
 
-  prove every move in @planner.moves { @allows(move.path.end()) } by {
-    prove @allows(move.path.step_at(move.path.length))
+  prove every move in @planner.moves { is_free(move.path.end(), @machine, @clamps) } by {
+    prove is_free(move.path.step_at(move.path.length), @machine, @clamps)
   }
 
   finished = @planner.tick(is_braking: false)

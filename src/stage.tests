@@ -82,3 +82,46 @@ test "a square is cut without stopping at its corners" {
   expect corner_speeds[..3].all(speed => 3_100 <= speed <= 3_535)
   expect corner_speeds[3] <= 400
 }
+
+fn Stage.clamp(edit self, name: Str, a: Point, b: Point) {
+  @add_clamp(Clamp { name, region: Region.spanning(a, b) })
+}
+
+test "a line through a clamp is refused, and one over it is accepted" {
+  var stage = homed_at(at(0, 500, 0))
+  stage.clamp("foil", at(400, 0, 0), at(400, 1000, 90))
+  expect stage.go(:line(at(900, 500, 0))) fails :crosses_clamp("foil")
+  expect stage.is_at_rest()
+
+  // Each move is checked from where the one before it ends.
+  stage.go(:line(at(0, 500, 91)))
+  stage.go(:line(at(900, 500, 91)))
+  expect stage.go(:line(at(0, 500, 0))) fails :crosses_clamp("foil")
+  stage.remove_clamp("foil")
+  stage.go(:line(at(0, 500, 0)))
+}
+
+test "homing is refused if either of its legs crosses a clamp" {
+  var stage = Stage(standard, at(800, 800, 0))
+  spot = each(at(800, 800, 70), at(300, 300, 50_000))
+  stage.clamp("arm", spot, spot)
+  expect stage.home() fails :crosses_clamp("arm")
+  expect stage.is_at_rest() and stage.homing is :unhomed
+}
+
+test "a clamp can't be put on the stage, or across a queued move" {
+  var stage = homed_at(at(0, 0, 0))
+  expect stage.clamp("a", at(-5, -5, -5), at(0, 0, 0)) fails :in_the_way
+  stage.go(:line(at(100, 0, 0)))
+  stage.go(:line(at(100, 100, 0)))
+  expect stage.clamp("a", at(90, 50, 0), at(110, 60, 9)) fails :in_the_way
+  _ = stage.run()
+  stage.clamp("a", at(90, 50, 0), at(110, 60, 9))
+}
+
+test "the last clamp that fits still counts" {
+  var stage = homed_at(at(0, 0, 0))
+  for x in reverse 0..max_clamps { stage.clamp("c{x}", at(x, 9, 0), at(x, 9, 0)) }
+  expect stage.clamp("extra", at(9, 99, 0), at(9, 99, 0)) fails :too_many_clamps
+  expect stage.go(:line(at(0, 20, 0))) fails :crosses_clamp("c0")
+}

@@ -3,6 +3,7 @@ import net
 import server/listener
 import ./controller
 import ./protocol { Command }
+import ./stage { Refusal, Stage }
 
 const max_line_size = 1024
 
@@ -37,7 +38,15 @@ fn run_command(command: Command) -> Text {
     :status => controller.observe(now => protocol.status_reply(now.stage, now.ticks))
     :home => "ok {controller.command(stage => stage.home())}"
     :move(order) => "ok {controller.command(stage => stage.queue(order))}"
+    :clamp(clamp) => acknowledge(stage => stage.add_clamp(clamp))
+    :unclamp(name) => acknowledge(stage => stage.remove_clamp(name))
+    :clamps => controller.observe(now => protocol.clamps_reply(now.stage.clamps))
   }
+}
+
+fn acknowledge(apply: pure fn(edit Stage) fails Refusal uses nothing) -> Text {
+  controller.command(apply)
+  "ok"
 }
 
 pub fn send_goodbye(socket: net.Conn, reason: listener.EndReason) {
