@@ -58,6 +58,18 @@ test "a caller can poll the stage as it travels" with scenarios {
   })
 }
 
+test "a counterclockwise arc from the left passes below its center" with scenarios {
+  with_homed_server(() => {
+    expect ask("a", "line 0,1000,50000 100000\narc ccw 2009,1000,50000 1000,1000 3000")
+      == "ok 2\nerror bad-arc"
+    expect ask("a", "arc ccw 2000,1000,50000 1000,1000 3000") == "ok 3"
+    wait(430ms)
+    expect position().y < 10
+    wait(1s)
+    expect status(["state", "position"]) == "idle 2000,1000,50000"
+  })
+}
+
 test "with `from`, the moves that were sent behind a refused one are refused too" with scenarios {
   with_homed_server(() => {
     expect ask("a", "line -5,0,0 100 from 0,0,50000\nline 5,5,0 100 from -5,0,0")

@@ -1,6 +1,7 @@
 // The lines that callers send and receive. README.md describes them.
+import ./arc { Arc, Turn }
 import ./machine { Machine, step_per_second }
-import ./space { Point, Region }
+import ./space { Point, read_coordinate, Region }
 import ./stage { Clamp, Order, Refusal, Shape, Stage }
 
 pub type Command =
@@ -23,6 +24,7 @@ const usages: List<Text> = [
   "home",
   "line X,Y,Z SPEED [from X,Y,Z]",
   "jog DX,DY,DZ SPEED [from X,Y,Z]",
+  "arc cw|ccw X,Y,Z CX,CY SPEED [from X,Y,Z]",
   "clamp NAME X,Y,Z X,Y,Z",
   "unclamp NAME",
   "clamps",
@@ -42,6 +44,7 @@ fn read_command(words: [Str]) -> Command? {
     ["home"] => :home
     ["line", to, ..] => read_move(:line(try Point.read(to)), words[2..])
     ["jog", offset, ..] => read_move(:jog(try Point.read(offset)), words[2..])
+    ["arc", turn, to, center, ..] => read_move(:arc(try read_arc(turn, to, center)), words[4..])
     ["clamp", name, a, b] => {
       region = Region.spanning(try Point.read(a), try Point.read(b))
       :clamp(Clamp { name: try read_name(name), region })
@@ -49,6 +52,22 @@ fn read_command(words: [Str]) -> Command? {
     ["unclamp", name] => :unclamp(try read_name(name))
     ["clamps"] => :clamps
     else => none
+  }
+}
+
+fn read_arc(direction: Str, to: Str, center: Str) -> Arc? {
+  turn: Turn = match direction {
+    "cw" => :clockwise
+    "ccw" => :counterclockwise
+    else => return none
+  }
+
+  (x, y) = center.cut(',')
+  Arc {
+    turn,
+    to: try Point.read(to),
+    center_x: try read_coordinate(x),
+    center_y: try read_coordinate(try y),
   }
 }
 
@@ -87,6 +106,7 @@ fn refusal_words(refusal: Refusal) -> Text {
     :not_homed => "not-homed"
     :busy => "busy"
     :bad_speed => "bad-speed"
+    :bad_arc => "bad-arc"
     :wrong_start => "wrong-start"
     :out_of_travel => "out-of-travel"
     :crosses_clamp(name) => "crosses-clamp {name}"

@@ -27,3 +27,11 @@ test "a clamp's name is short and plain" {
   name = each("a=b", "a\u{1b}", "é", "n".repeat(65))
   expect parse("clamp {name} 0,0,0 1,1,1") fails :usage(_)
 }
+
+test "an arc has a direction and a center" {
+  curve = Arc { turn: :clockwise, to: at(1, 2, 3), center_x: -4, center_y: 5 }
+  expect parse("arc cw 1,2,3 -4,5 60") == :move(Order { shape: :arc(curve), speed: 60 })
+  expect parse(each("arc up 1,2,3 4,5 6", "arc cw 1,2,3 4 6", "arc cw 1,2,3 4,5,6 7")) fails :usage(
+    _
+  )
+}

@@ -21,6 +21,15 @@ pub fn Vertex.at(point: Point) -> Vertex {
   }
 }
 
+// Returns the vertex that's nearest to a place given in steps, or none if that's off the grid.
+pub fn Vertex.nearest(x: F64, y: F64, z: F64) -> Vertex? {
+  Vertex { x: try nearest_fine(x), y: try nearest_fine(y), z: try nearest_fine(z) }
+}
+
+fn nearest_fine(steps: F64) -> Fine? {
+  Fine.of(try ((steps + 0.5) * F64(fine_per_step)).round().to_int())
+}
+
 pub fn Vertex.step(self) -> Point {
   Point {
     x: @x.floor_div(fine_per_step),

@@ -1,11 +1,12 @@
 // The stage's rules: which moves it accepts, and what becomes of them.
+import ./arc { Arc }
 import ./course { Course }
 import ./machine { Machine, StepsPerSecond }
 import ./path { Path }
 import ./planner { Move, Planner }
 import ./space { Point, Region }
 
-pub type Shape = line(to: Point) | jog(offset: Point)
+pub type Shape = line(to: Point) | jog(offset: Point) | arc(Arc)
 
 pub data Order {
   shape: Shape,
@@ -19,6 +20,7 @@ pub type Refusal =
   | not_homed
   | busy
   | bad_speed
+  | bad_arc
   | wrong_start
   | out_of_travel
   | crosses_clamp(name: Text)
@@ -123,6 +125,7 @@ spec fn Shape.leads(self, start: Point, end: Point) -> Bool {
   match self {
     :line(to) => end == to
     :jog(by) => end.x - start.x == by.x and end.y - start.y == by.y and end.z - start.z == by.z
+    :arc(curve) => end == curve.to
   }
 }
 
@@ -134,6 +137,12 @@ fn Shape.course_from(self, start: Point) -> Course fails Refusal {
   match self {
     :line(to) => course.line(start, to)
     :jog(offset) => course.line(start, start.plus(offset) else fail :out_of_travel)
+    :arc(curve) => curve.course_from(start) catch problem {
+      match problem {
+        :not_a_circle => fail :bad_arc
+        :too_large => fail :out_of_travel
+      }
+    }
   }
 }
 

@@ -125,3 +125,38 @@ test "the last clamp that fits still counts" {
   expect stage.clamp("extra", at(9, 99, 0), at(9, 99, 0)) fails :too_many_clamps
   expect stage.go(:line(at(0, 20, 0))) fails :crosses_clamp("c0")
 }
+
+fn turning(turn: arc.Turn, to: Point, center: Point) -> Shape {
+  :arc(Arc { turn, to, center_x: center.x, center_y: center.y })
+}
+
+test "an arc is checked along its curve, and not its chord" {
+  var stage = homed_at(at(1000, 2000, 0))
+  stage.clamp("boss", at(1500, 1500, 0), at(2500, 2500, 9))
+  stage.clamp("pin", at(2000, 3000, 0), at(2000, 3000, 0))
+  expect stage.go(turning(:clockwise, at(3000, 2000, 0), at(2000, 2000, 0))) fails :crosses_clamp(
+    "pin"
+  )
+  stage.go(turning(:counterclockwise, at(3000, 2000, 0), at(2000, 2000, 0)))
+  expect stage.run() == [:done(3, at(3000, 2000, 0))]
+}
+
+test "a circle may touch the end of the travel, but not bulge past it" {
+  var stage = homed_at(at(2000, 1500, 0))
+  expect stage.go(turning(:clockwise, at(2000, 1500, 0), at(999, 1500, 0))) fails :out_of_travel
+  stage.go(turning(:clockwise, at(2000, 1500, 0), at(1000, 1500, 0)))
+}
+
+test "a rounded corner is taken as fast as its radius allows" {
+  var stage = homed_at(at(0, 0, 0)), speeds = List<Int>()
+  stage.go(:line(at(50_000, 0, 0)))
+  stage.go(turning(:counterclockwise, at(53_000, 3_000, 0), at(50_000, 3_000, 0)))
+  stage.go(:line(at(53_000, 50_000, 0)))
+  while not stage.is_at_rest() {
+    _ = stage.tick()
+    if stage.planner.moves.size == 2 { speeds.push(stage.planner.speed / 1000) }
+  }
+
+  // That's the square root of 3/5 × 500,000 × 3,000, less at most one tick's braking.
+  expect speeds.size > 150 and speeds.all(speed => 29_600 <= speed <= 30_000)
+}
