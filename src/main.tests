@@ -70,6 +70,27 @@ test "a counterclockwise arc from the left passes below its center" with scenari
   })
 }
 
+test "another caller can pause a move, resume it and stop it" with scenarios {
+  with_homed_server(() => {
+    expect ask("job", "line 300000,0,50000 100000") == "ok 2"
+    wait(500ms)
+    expect ask("operator", "pause") == "ok"
+    expect status(["state"]) == "pausing"  // Braking takes 250 ms.
+    wait(100ms)
+    held = position()
+    wait(1m)
+    expect status(["state", "position", "speed", "queued"]) == "paused {held} 0 1"
+
+    expect ask("operator", "resume") == "ok"
+    wait(500ms)
+    expect ask("operator", "stop") == "ok"
+    expect status(["state"]) == "stopping"
+    expect ask("job", "line 0,0,0 100") == "error stopped"
+    expect status(["state", "speed", "queued"]) == "stopped 0 0"
+    expect held.x < position().x < 300_000
+  })
+}
+
 test "with `from`, the moves that were sent behind a refused one are refused too" with scenarios {
   with_homed_server(() => {
     expect ask("a", "line -5,0,0 100 from 0,0,50000\nline 5,5,0 100 from -5,0,0")

@@ -2,13 +2,16 @@
 import ./arc { Arc, Turn }
 import ./machine { Machine, step_per_second }
 import ./space { Point, read_coordinate, Region }
-import ./stage { Clamp, Order, Refusal, Shape, Stage }
+import ./stage { Clamp, Homing, Mode, Order, Refusal, Shape, Stage }
 
 pub type Command =
   | limits
   | status
   | home
   | move(Order)
+  | pause
+  | resume
+  | stop
   | clamp(Clamp)
   | unclamp(name: Text)
   | clamps
@@ -25,6 +28,9 @@ const usages: List<Text> = [
   "line X,Y,Z SPEED [from X,Y,Z]",
   "jog DX,DY,DZ SPEED [from X,Y,Z]",
   "arc cw|ccw X,Y,Z CX,CY SPEED [from X,Y,Z]",
+  "pause",
+  "resume",
+  "stop",
   "clamp NAME X,Y,Z X,Y,Z",
   "unclamp NAME",
   "clamps",
@@ -45,6 +51,9 @@ fn read_command(words: [Str]) -> Command? {
     ["line", to, ..] => read_move(:line(try Point.read(to)), words[2..])
     ["jog", offset, ..] => read_move(:jog(try Point.read(offset)), words[2..])
     ["arc", turn, to, center, ..] => read_move(:arc(try read_arc(turn, to, center)), words[4..])
+    ["pause"] => :pause
+    ["resume"] => :resume
+    ["stop"] => :stop
     ["clamp", name, a, b] => {
       region = Region.spanning(try Point.read(a), try Point.read(b))
       :clamp(Clamp { name: try read_name(name), region })
@@ -105,6 +114,7 @@ fn refusal_words(refusal: Refusal) -> Text {
   match refusal {
     :not_homed => "not-homed"
     :busy => "busy"
+    :stopped => "stopped"
     :bad_speed => "bad-speed"
     :bad_arc => "bad-arc"
     :wrong_start => "wrong-start"
@@ -130,15 +140,18 @@ pub fn clamps_reply(clamps: [Clamp]) -> Text {
 pub fn status_reply(stage: Stage, time_ms: Int) -> Text {
   // Only the simulation knows where the table is until it has found its switches.
   position = if stage.homing is :homed { "{stage.planner.position()}" } else { "unknown" }
-  "ok state={state_word(stage)} position={position}"
+  "ok state={state_word(stage.mode, stage.homing, stage.is_at_rest())} position={position}"
     + " speed={stage.planner.speed.ceil_div(step_per_second)}"
     + " queued={stage.planner.moves.count(move => move.id is not none)} time={time_ms}"
 }
 
-fn state_word(stage: Stage) -> Text {
-  match stage.homing {
-    :unhomed => "unhomed"
-    :homing => "homing"
-    :homed => if stage.is_at_rest() { "idle" } else { "moving" }
-  }
+table state_word(mode: Mode, homing: Homing, is_at_rest: Bool) -> Str {
+  :stopped | _        | false => "stopping"
+  :stopped | _        | true  => "stopped"
+  :paused  | _        | false => "pausing"
+  :paused  | _        | true  => "paused"
+  :running | :unhomed | _     => "unhomed"
+  :running | :homing  | _     => "homing"
+  :running | :homed   | false => "moving"
+  :running | :homed   | true  => "idle"
 }

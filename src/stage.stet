@@ -19,6 +19,7 @@ pub data Clamp { name: Text, region: Region }
 pub type Refusal =
   | not_homed
   | busy
+  | stopped
   | bad_speed
   | bad_arc
   | wrong_start
@@ -30,9 +31,12 @@ pub type Refusal =
   | in_the_way
   | no_such_clamp
 
-pub type Report = done(id: Int, at: Point)
+pub type Report = done(id: Int, at: Point) | canceled(id: Int)
 
 pub type Homing = unhomed | homing | homed
+
+// Pausing and stopping both brake along the path. A pause keeps the queue, and a stop cancels it.
+pub type Mode = running | paused | stopped
 
 pub const max_queued_moves = 1000
 pub const max_clamps = 256
@@ -42,6 +46,7 @@ pub type Stage {
   pub readonly planner: Planner,
   pub readonly clamps: List<Clamp> = [],
   pub readonly homing: Homing = :unhomed,
+  pub readonly mode: Mode = :running,
   pub readonly last_id: Int = 0,  // Moves are numbered from 1.
   last_course: Course? = none,
 }
@@ -81,6 +86,7 @@ pub fn Stage.home(edit self) -> Int fails Refusal {
   claim if fails { identical(self, old self) }
   claim if succeeds { @planner.destination() == @machine.home() }
 
+  if @mode is :stopped { fail :stopped }
   if not @planner.moves.is_empty() { fail :busy }
   here = @planner.destination()
   above = Point { ..here, z: @machine.home().z }
@@ -99,7 +105,7 @@ pub fn Stage.home(edit self) -> Int fails Refusal {
 // Adds a move to the end of the queue, and returns its id.
 pub fn Stage.queue(edit self, order: Order) -> Int fails Refusal {
   claim if fails { identical(self, old self) }
-  claim if old @homing is not :homed { fails }
+  claim if old @homing is not :homed or old @mode is :stopped { fails }
   claim if succeeds {
     @planner.moves.last() is some(move)
       and identical(@planner.moves, old @planner.moves + [move])
@@ -108,6 +114,7 @@ pub fn Stage.queue(edit self, order: Order) -> Int fails Refusal {
       and order.shape.leads(old @planner.destination(), move.path.step_at(move.path.length))
   }
 
+  if @mode is :stopped { fail :stopped }
   if @homing is not :homed { fail :not_homed }
   if not (1 <= order.speed <= @machine.max_speed) { fail :bad_speed }
   start = @planner.destination()
@@ -198,18 +205,53 @@ pub fn Stage.remove_clamp(edit self, name: Str) fails Refusal {
   @clamps.retain(clamp => clamp.name != name)
 }
 
+pub fn Stage.pause(edit self) {
+  claim @mode is not :running and identical(@planner, old @planner)
+
+  if @mode is :running { @mode = :paused }
+}
+
+// Moves are refused from now until `resume`, so a caller that's still sending a job can't restart
+// it.
+pub fn Stage.stop(edit self) { @mode = :stopped }
+
+// A stop can't be taken back, so this is refused until it has canceled the queue.
+pub fn Stage.resume(edit self) fails Refusal {
+  claim identical(@planner, old @planner)
+  claim if old @mode is :paused { @mode is :running }
+
+  if @mode is :stopped and not @is_at_rest() { fail :busy }
+  @mode = :running
+}
+
 // Whether ticks would change nothing.
-pub fn Stage.is_at_rest(self) -> Bool { @planner.speed == 0 and @planner.moves.is_empty() }
+pub fn Stage.is_at_rest(self) -> Bool {
+  @planner.speed == 0 and (@planner.moves.is_empty() or @mode is :paused)
+}
 
 // Runs the stage for a millisecond, and reports the moves that ended in it.
 pub fn Stage.tick(edit self) -> List<Report> {
   claim (@planner.speed - old @planner.speed).abs() <= @machine.acceleration
+  claim if @mode is not :running { @planner.speed == 0 or @planner.speed < old @planner.speed }
+  claim if @mode is not :stopped {
+    @planner.distance_left() == old @planner.distance_left() - @planner.speed
+      and @planner.destination() == old @planner.destination()
+  }
 
   prove every move in @planner.moves { is_free(move.path.end(), @machine, @clamps) } by {
     prove is_free(move.path.step_at(move.path.length), @machine, @clamps)
   }
 
-  finished = @planner.tick(is_braking: false)
+  finished = @planner.tick(is_braking: @mode is not :running)
+  var reports = finished.filter_map(move => Report.done(try move.id, move.path.end()))
   if @homing is :homing and @planner.moves.is_empty() { @homing = :homed }
-  finished.filter_map(move => Report.done(try move.id, move.path.end()))
+  if @mode is :stopped and @planner.speed == 0 { reports.append(@cancel_moves()) }
+  reports
+}
+
+fn Stage.cancel_moves(edit self) -> List<Report> {
+  reports = @planner.moves.filter_map(move => Report.canceled(try move.id))
+  @planner = Planner(@planner.position(), @planner.acceleration)
+  if @homing is :homing { @homing = :unhomed }
+  reports
 }

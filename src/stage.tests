@@ -160,3 +160,48 @@ test "a rounded corner is taken as fast as its radius allows" {
   // That's the square root of 3/5 × 500,000 × 3,000, less at most one tick's braking.
   expect speeds.size > 150 and speeds.all(speed => 29_600 <= speed <= 30_000)
 }
+
+fn Stage.run_for(edit self, ticks: Int) {
+  for _ in 0..ticks { _ = @tick() }
+}
+
+test "a pause halts on the arc, and resuming finishes it" {
+  var stage = homed_at(at(0, 9000, 0))
+  stage.go(turning(:clockwise, at(18_000, 9000, 0), at(9000, 9000, 0)))
+  stage.run_for(200)
+  stage.pause()
+  expect stage.run() == []
+  Point { x, y, .. } = stage.planner.position()
+  expect y > 12_000 and F64(x - 9000).hypot(F64(y - 9000)).is_near(9000.0, 1.0)
+
+  stage.go(:jog(at(1, 1, 1)))
+  expect stage.is_at_rest()
+  stage.resume()
+  expect stage.run() == [:done(3, at(18_000, 9000, 0)), :done(4, at(18_001, 9001, 1))]
+}
+
+test "a stop finishes the moves that it brakes through, and cancels the rest" {
+  var stage = homed_at(at(0, 0, 0))
+  for x in [3000, 9000, 20_000] { stage.go(:line(at(x, 0, 0))) }
+  stage.run_for(100)  // It has gone about 2,000 steps, and needs as many to stop.
+  stage.stop()
+  stage.pause()
+  expect stage.resume() fails :busy
+  expect stage.run() == [:done(3, at(3000, 0, 0)), :canceled(4), :canceled(5)]
+  expect stage.go(:jog(at(1, 0, 0))) fails :stopped
+  expect stage.home() fails :stopped
+
+  stage.resume()
+  stage.go(:jog(at(1, 0, 0)))
+  expect stage.run() == [:done(6, at(4001, 0, 0))]
+}
+
+test "a stage whose homing is stopped isn't homed" {
+  var stage = homed_at(at(0, 0, 0))
+  _ = stage.home()
+  stage.run_for(each(0, 100))
+  stage.stop()
+  expect stage.run() == [:canceled(3)]
+  stage.resume()
+  expect stage.go(:jog(at(1, 0, 0))) fails :not_homed
+}

@@ -38,6 +38,9 @@ fn run_command(command: Command) -> Text {
     :status => controller.observe(now => protocol.status_reply(now.stage, now.ticks))
     :home => "ok {controller.command(stage => stage.home())}"
     :move(order) => "ok {controller.command(stage => stage.queue(order))}"
+    :pause => acknowledge(stage => stage.pause())
+    :resume => acknowledge(stage => stage.resume())
+    :stop => acknowledge(stage => stage.stop())
     :clamp(clamp) => acknowledge(stage => stage.add_clamp(clamp))
     :unclamp(name) => acknowledge(stage => stage.remove_clamp(name))
     :clamps => controller.observe(now => protocol.clamps_reply(now.stage.clamps))
