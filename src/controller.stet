@@ -1,39 +1,46 @@
 // The one stage that all callers share, kept in step with the clock.
-import shared_state { SharedState }
+import shared_state { SharedState, Tx, Visitor }
 import tasks
-import ./stage { Refusal, Stage }
+import ./history { History }
+import ./stage { Refusal, Report, Stage }
 
 // How often a moving stage is brought up to date, if no caller does that sooner.
 const update_interval = 5ms
 const stage_changed = tasks.Notify.new()
+pub const move_ended = tasks.Notify.new()
 
 pub shared port Shared = SharedState<Controller>
 
 pub type Controller {
   pub readonly stage: Stage,
+  pub readonly history: History = History(),
   pub readonly ticks: Int = 0,  // milliseconds since `started`
   started: MonotonicTime,
 }
 
+fn Controller.visit_tables(edit self, edit visitor: Visitor) { @history.visit_tables(edit visitor) }
+
 pub fn new(take stage: Stage) -> SharedState<Controller> {
-  shared_state.new(Controller { stage, started: Clock.monotonic() })
+  shared_state.new(Controller { stage, started: Clock.monotonic() }, Controller.visit_tables)
 }
 
 // Runs every tick that's due, so a busy server makes the same motion as a quiet one.
-fn Controller.catch_up(edit self) {
+fn Controller.catch_up(edit self, edit tx: Tx) {
   due = (Clock.monotonic() - @started).ms()
+  ended_before = @history.last_ended
   while @ticks < due and not @stage.is_at_rest() {
     @ticks += 1
-    _ = @stage.tick()
+    for report in @stage.tick() { @history.record(report) }
   }
 
   @ticks = due
+  if @history.last_ended > ended_before { tx.wake_all(move_ended) }
 }
 
 // Reads the controller as it is now.
 pub fn observe<R: Owned>(look: pure fn(Controller) -> R uses nothing) -> R {
-  shared_state.change(Shared, (controller, _) => {
-    controller.catch_up()
+  shared_state.change(Shared, (controller, tx) => {
+    controller.catch_up(edit tx)
     look(controller)
   })
 }
@@ -41,16 +48,24 @@ pub fn observe<R: Owned>(look: pure fn(Controller) -> R uses nothing) -> R {
 // Changes the stage as it is now.
 pub fn command<R: Owned>(apply: pure fn(edit Stage) -> R fails Refusal uses nothing) -> R {
   shared_state.change(Shared, (controller, tx) => {
-    controller.catch_up()
+    controller.catch_up(edit tx)
     tx.wake_all(stage_changed)
     apply(edit controller.stage)
   })
 }
 
+pub fn last_ended() -> Int {
+  shared_state.read(Shared, controller => controller.history.last_ended)
+}
+
+pub fn reports_after(id: Int, limit: Int) -> List<Report>? {
+  shared_state.read(Shared, controller => controller.history.after(id, limit))
+}
+
 // The server's background work. It sleeps while the stage is at rest.
 pub fn keep_time() {
   while stage_changed.wait_until(forever, is_moving) and tasks.sleep(update_interval) is :woke {
-    shared_state.change(Shared, (controller, _) => controller.catch_up())
+    shared_state.change(Shared, (controller, tx) => controller.catch_up(edit tx))
   }
 }
 

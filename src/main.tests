@@ -11,6 +11,8 @@ fn ask(connection: Str, line: Str) -> Text {
   write_bytes(connection, "{line}\n", 1s).bytes().utf8_lossy().trim_suffix("\n")
 }
 
+fn receive(connection: Str) -> Text { write_bytes(connection, "", 1s).bytes().utf8_lossy() }
+
 // Homing is move 1, and leaves the stage at 0,0,50000.
 fn with_homed_server(scenario: fn()) {
   with_server(["--start", "0,0,50000"], () => {
@@ -37,7 +39,7 @@ fn position() -> Point {
 test "the position is unknown, and moves are refused, until homing ends" with scenarios {
   with_server(() => {
     expect ask("a", "status")
-      .starts_with("ok state=unhomed position=unknown speed=0 queued=0 time=")
+      .starts_with("ok state=unhomed position=unknown speed=0 queued=0 ended=0 time=")
     expect ask("a", "line 1,2,3 1000") == "error not-homed"
     expect ask("a", "home") == "ok 1"
     expect status(["state", "position", "queued"]) == "homing unknown 1"
@@ -88,6 +90,49 @@ test "another caller can pause a move, resume it and stop it" with scenarios {
     expect ask("job", "line 0,0,0 100") == "error stopped"
     expect status(["state", "speed", "queued"]) == "stopped 0 0"
     expect held.x < position().x < 300_000
+  })
+}
+
+test "a watcher is told as each move ends, though nobody polls" with scenarios {
+  with_homed_server(() => {
+    expect ask("watcher", "watch\nwatch") == "ok\nok"
+    expect ask("job", "jog 500,0,0 1000\njog 0,2000,0 1000\njog 0,0,-9000 1000")
+      == "ok 2\nok 3\nok 4"
+    expect receive("watcher") == "done 2 500,0,50000\n"
+    expect receive("watcher") == ""
+    expect receive("watcher") == "done 3 500,2000,50000\n"
+    expect ask("job", "stop") == "ok"
+    expect receive("watcher") == "canceled 4\n"
+  })
+}
+
+test "each watcher gets every report of a burst, in order" with scenarios {
+  with_homed_server(() => {
+    for name in ["a", "b"] { expect ask(name, "watch") == "ok" }
+    _ = ask("job", "pause\n{"jog 1,0,0 1\n".repeat(1000)}stop")
+    reports = List.filled_by(1000, i => "canceled {i + 2}\n").join("")
+    for name in ["a", "b"] { expect receive(name) == reports }
+  })
+}
+
+test "a silent watcher stays connected" with scenarios {
+  with_homed_server(() => {
+    expect ask("watcher", "watch") == "ok"
+    wait(1h)
+    expect ask("job", "jog 1,0,0 1000") == "ok 2"
+    expect receive("watcher") == "done 2 1,0,50000\n"
+  })
+}
+
+test "moves outlive their connection, and their outcomes can be asked for" with scenarios {
+  with_homed_server(() => {
+    expect ask("a", "jog 500,0,0 1000\noutcome 2") == "ok 2\nok pending 2"
+    _ = write_bytes("a", "jog 500,0,0 10", 10ms)  // Half a line is never run.
+    scenarios.close("a")
+    wait(1s)
+    expect ask("a", "outcome 2\noutcome 3\noutcome 0")
+      == "ok done 2 500,0,50000\nerror no-such-move\nerror no-such-move"
+    expect status(["ended"]) == "2"
   })
 }
 

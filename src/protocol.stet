@@ -1,8 +1,9 @@
 // The lines that callers send and receive. README.md describes them.
 import ./arc { Arc, Turn }
+import ./controller { Controller }
 import ./machine { Machine, step_per_second }
 import ./space { Point, read_coordinate, Region }
-import ./stage { Clamp, Homing, Mode, Order, Refusal, Shape, Stage }
+import ./stage { Clamp, Homing, Mode, Order, Refusal, Report, Shape }
 
 pub type Command =
   | limits
@@ -15,6 +16,8 @@ pub type Command =
   | clamp(Clamp)
   | unclamp(name: Text)
   | clamps
+  | watch
+  | outcome(id: Int)
 
 pub type BadLine = unknown_command | usage(Text)
 
@@ -34,6 +37,8 @@ const usages: List<Text> = [
   "clamp NAME X,Y,Z X,Y,Z",
   "unclamp NAME",
   "clamps",
+  "watch",
+  "outcome ID",
 ]
 
 pub fn parse(line: Str) -> Command fails BadLine {
@@ -60,6 +65,8 @@ fn read_command(words: [Str]) -> Command? {
     }
     ["unclamp", name] => :unclamp(try read_name(name))
     ["clamps"] => :clamps
+    ["watch"] => :watch
+    ["outcome", id] => :outcome(try id.to_int())
     else => none
   }
 }
@@ -137,12 +144,29 @@ pub fn clamps_reply(clamps: [Clamp]) -> Text {
   reply
 }
 
-pub fn status_reply(stage: Stage, time_ms: Int) -> Text {
+pub fn report_line(report: Report) -> Text {
+  match report {
+    :done(id, at) => "done {id} {at}"
+    :canceled(id) => "canceled {id}"
+  }
+}
+
+pub fn outcome_reply(now: Controller, id: Int) -> Text {
+  if not (1 <= id <= now.stage.last_id) { return "error no-such-move" }
+  if id > now.history.last_ended { return "ok pending {id}" }
+  report = now.history.find(id) else return "error forgotten"
+  "ok {report_line(report)}"
+}
+
+pub fn status_reply(now: Controller) -> Text {
+  stage = now.stage
+
   // Only the simulation knows where the table is until it has found its switches.
   position = if stage.homing is :homed { "{stage.planner.position()}" } else { "unknown" }
   "ok state={state_word(stage.mode, stage.homing, stage.is_at_rest())} position={position}"
     + " speed={stage.planner.speed.ceil_div(step_per_second)}"
-    + " queued={stage.planner.moves.count(move => move.id is not none)} time={time_ms}"
+    + " queued={stage.planner.moves.count(move => move.id is not none)}"
+    + " ended={now.history.last_ended} time={now.ticks}"
 }
 
 table state_word(mode: Mode, homing: Homing, is_at_rest: Bool) -> Str {

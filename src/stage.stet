@@ -33,6 +33,12 @@ pub type Refusal =
 
 pub type Report = done(id: Int, at: Point) | canceled(id: Int)
 
+pub fn Report.id(self) -> Int {
+  match self {
+    :done(id, _) | :canceled(id) => id
+  }
+}
+
 pub type Homing = unhomed | homing | homed
 
 // Pausing and stopping both brake along the path. A pause keeps the queue, and a stop cancels it.

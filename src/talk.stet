@@ -6,6 +6,7 @@ import ./protocol { Command }
 import ./stage { Refusal, Stage }
 
 const max_line_size = 1024
+const max_reports_per_send = 256
 
 pub const options: listener.Options = listener.Options {
   idle_timeout: 10m,
@@ -14,10 +15,22 @@ pub const options: listener.Options = listener.Options {
   files_per_connection: 0,
 }
 
+// A caller that's watching is due the reports whose ids come after `last_sent`.
+type Session { last_sent: Int? = none }
+
 pub fn handle_connection(edit connection: listener.Connection) {
+  var session = Session {}
   loop {
+    news = session.take_news() else return connection.send("error fell-behind\n")
+    connection.send(news)
+
+    // A watcher may only listen. TCP keepalive drops a dead one.
+    if session.last_sent is not none { connection.idle_timeout = forever }
     connection.mark_idle()  // A shutdown doesn't wait for a connection that is between requests.
-    line = connection.read_line(max_line_size).utf8_lossy()
+    bytes = connection.read_line_or(max_line_size, controller.move_ended, () => session.has_news())
+      else continue
+
+    line = bytes.utf8_lossy()
     if line.is_blank() { continue }
     command = protocol.parse(line) catch problem {
       connection.send("{protocol.bad_line_reply(problem)}\n")
@@ -27,15 +40,29 @@ pub fn handle_connection(edit connection: listener.Connection) {
       continue
     }
 
-    reply = run_command(command) catch refusal { protocol.refusal_reply(refusal) }
+    reply = session.run(command) catch refusal { protocol.refusal_reply(refusal) }
     connection.send("{reply}\n")
   }
 }
 
-fn run_command(command: Command) -> Text {
+fn Session.has_news(self) -> Bool { @last_sent is some(id) and id < controller.last_ended() }
+
+// Returns the next reports that the caller is due, or none if it has fallen too far behind.
+fn Session.take_news(edit self) -> Text? {
+  id = @last_sent else return ""
+  var news = ""
+  for report in try controller.reports_after(id, max_reports_per_send) {
+    news.add("{protocol.report_line(report)}\n")
+    @last_sent = report.id()
+  }
+
+  news
+}
+
+fn Session.run(edit self, command: Command) -> Text {
   match command {
     :limits => controller.observe(now => protocol.limits_reply(now.stage.machine))
-    :status => controller.observe(now => protocol.status_reply(now.stage, now.ticks))
+    :status => controller.observe(now => protocol.status_reply(now))
     :home => "ok {controller.command(stage => stage.home())}"
     :move(order) => "ok {controller.command(stage => stage.queue(order))}"
     :pause => acknowledge(stage => stage.pause())
@@ -44,6 +71,14 @@ fn run_command(command: Command) -> Text {
     :clamp(clamp) => acknowledge(stage => stage.add_clamp(clamp))
     :unclamp(name) => acknowledge(stage => stage.remove_clamp(name))
     :clamps => controller.observe(now => protocol.clamps_reply(now.stage.clamps))
+    :outcome(id) => controller.observe(now => protocol.outcome_reply(now, id))
+    :watch => {
+      if @last_sent is none {
+        @last_sent = controller.observe(now => now.history.last_ended)
+      }
+
+      "ok"
+    }
   }
 }
 
