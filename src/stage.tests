@@ -1,4 +1,6 @@
-import ./fixtures { at }
+import math { tau }
+import random
+import ./fixtures { at, NearPoint }
 import ./machine { standard }
 
 fn Stage.run(edit self) -> List<Report> {
@@ -204,4 +206,150 @@ test "a stage whose homing is stopped isn't homed" {
   expect stage.run() == [:canceled(3)]
   stage.resume()
   expect stage.go(:jog(at(1, 0, 0))) fails :not_homed
+}
+
+// The tests below judge the stage from outside, by the step that it's on after each tick.
+
+fn distance(a: Point, b: Point) -> F64 {
+  F64(a.x - b.x).hypot(F64(a.y - b.y)).hypot(F64(a.z - b.z))
+}
+
+const window = 20     // in ticks
+const rounding = 1.1  // how far a step can be from the ideal path
+
+// Whether the trail's last two windows differ in velocity by no more than the acceleration limit
+// allows, along with one jump for each corner in them.
+fn is_smooth(trail: [Point], corners: Int) -> Bool {
+  if trail.size <= 2 * window { return true }
+  last = trail.size - 1
+  (a, b, c) = (trail[last - 2 * window], trail[last - window], trail[last])
+  swerve = distance(c, at(2 * b.x - a.x, 2 * b.y - a.y, 2 * b.z - a.z))
+  seconds = F64(window) / 1000.0
+  allowed = F64(standard.acceleration) * seconds + F64(corners * standard.corner_jump)
+  swerve <= allowed * seconds + 4.0 * rounding
+}
+
+fn Stage.runs_dry_smoothly(edit self, corners: Int) -> Bool {
+  var trail = List<Point>(), ticks_at_rest = 0
+  while ticks_at_rest < 2 * window {
+    _ = @tick()
+    trail.push(@planner.position())
+    if not is_smooth(trail, corners) { return false }
+    if @is_at_rest() { ticks_at_rest += 1 }
+  }
+
+  true
+}
+
+test "braking on a curve keeps to the acceleration limit" {
+  var stage = homed_at(at(0, 90_000, 0))
+  center = at(each(500, 9_000, 33_000, 90_000), 90_000, 0)
+  stage.go(turning(:clockwise, at(0, 90_000, each(0, 50_000)), center))
+  expect stage.runs_dry_smoothly(corners: 0)
+}
+
+test "a circle that's made of short lines keeps to the acceleration limit" {
+  var stage = homed_at(at(20_000, 10_000, 0))
+  for side in 1..=200 {
+    angle = tau * F64(side) / 200.0
+    x = (10_000.0 * (1.0 + angle.cos())).round().to_int() else panic("it's finite")
+    y = (10_000.0 * (1.0 + angle.sin())).round().to_int() else panic("it's finite")
+    stage.go(:line(at(x, y, 0)))
+  }
+
+  expect stage.runs_dry_smoothly(corners: 0)
+}
+
+test "a corner changes the velocity by one jump at most" (to: NearPoint) {
+  var stage = homed_at(at(0, 30_000, 25_000))
+  stage.go(:jog(at(30_000, 0, 0)))
+  stage.go(:jog(at(4000 * (to.x - 6), 4000 * (to.y - 6), 4000 * (to.z - 6))))
+  expect stage.runs_dry_smoothly(corners: 1)
+}
+
+// What a caller has been promised, and what it has seen.
+data Promise { id: Int, end: Point, speed: Int }
+
+type Observer {
+  promises: List<Promise> = [],
+  clamps: List<Region> = [],
+  trail: List<Point>,
+  corner_ticks: List<Int> = [],
+}
+
+fn Observer.position(self) -> Point { @trail[@trail.size - 1] }
+
+fn Observer.watch_tick(edit self, edit stage: Stage) {
+  fastest = @promises.first()?.speed else 0
+  longest_tick = F64(fastest) / 1000.0 + 2.0 * rounding
+  reports = stage.tick()
+  now = stage.planner.position()
+  expect distance(now, @position()) <= longest_tick
+  expect standard.workspace().contains(now) and not @clamps.any(clamp => clamp.contains(now))
+
+  for report in reports {
+    promise = @promises.remove(0)
+    if report is :canceled(id) {
+      expect id == promise.id and stage.mode is :stopped
+    } else {
+      expect report == :done(promise.id, promise.end) and distance(now, promise.end) <= longest_tick
+      expect not @promises.is_empty() or now == promise.end
+      @corner_ticks.push(@trail.size)
+    }
+  }
+
+  @trail.push(now)
+  expect is_smooth(@trail, @corner_ticks.count(tick => tick >= @trail.size - 1 - 2 * window))
+}
+
+// From one step to thousands, either way.
+fn any_offset(edit rng: random.Rng) -> Point {
+  scale = [1, 30, 1000, 8000][rng.below(4)]
+  at(
+    rng.below(2 * scale + 1) - scale,
+    rng.below(2 * scale + 1) - scale,
+    rng.below(2 * scale + 1) - scale,
+  )
+}
+
+fn Observer.send_any_move(edit self, edit stage: Stage, edit rng: random.Rng) {
+  from = @promises.last()?.end else @position()
+  by = any_offset(edit rng)
+  near = at(from.x + by.x, from.y + by.y, from.z + by.z)
+
+  // A quarter turn around `near`, give or take a step.
+  around = at(near.x + by.y + rng.below(2), near.y - by.x, near.z)
+  (shape, end) = match rng.below(3) {
+    0 => (Shape.line(near), near)
+    1 => (Shape.jog(by), near)
+    else => (turning(arc.Turn.all[rng.below(2)], around, near), around)
+  }
+
+  speed = 3000 + rng.below(97_001)
+  id = stage.go(shape, speed) catch _ { return }
+  @promises.push(Promise { id, end, speed })
+}
+
+test "every rule holds through a random session" (seed: u32) {
+  start = at(15_000, 15_000, 40_000)
+  var stage = homed_at(start), observer = Observer { trail: [start] }, rng = random.new(seed)
+  for turn in 0..80 {
+    match rng.below(20) {
+      0 => stage.pause()
+      1 => stage.stop()
+      2..=4 => stage.resume() catch _ {}
+      5 => {
+        corner = observer.position().plus(any_offset(edit rng)) else panic("it's near the stage")
+        opposite = corner.plus(any_offset(edit rng)) else panic("it's near the stage")
+        stage.clamp("c{turn}", corner, opposite) catch _ { continue }
+        observer.clamps.push(Region.spanning(corner, opposite))
+      }
+      6..=10 => for _ in 0..rng.below(500) { observer.watch_tick(edit stage) }
+      else => observer.send_any_move(edit stage, edit rng)
+    }
+  }
+
+  if stage.mode is :paused { stage.resume() }
+  while not stage.is_at_rest() { observer.watch_tick(edit stage) }
+  expect observer.promises.is_empty()
 }
