@@ -52,3 +52,15 @@ test "the stage stays within a step of a true circle" (x: Offset, y: Offset) {
     expect error_x.hypot(error_y) < 1.0
   }
 }
+
+test "a helix's headings climb as it does" {
+  helix = around_origin(:counterclockwise, at(1000, 0, 0), at(-1000, 0, 3142))
+  part = F64(0.5).sqrt()
+  expect helix.entry.change_to(Heading { y: part, z: part }) < 0.001
+  expect helix.exit.change_to(Heading { y: -part, z: part }) < 0.001
+}
+
+test "a short arc whose radii differ heads for its end, and not along the circle" {
+  short = around_origin(:clockwise, at(60_000, 80_000, 0), at(60_003, 80_000, 0))
+  expect short.entry.change_to(Heading { x: 1.0 }) < 0.001
+}
