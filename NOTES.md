@@ -14,3 +14,18 @@
 5. A pause loses nothing: the stage stays on its path, and finishes the same moves when I resume.
 6. Every move that was accepted is reported once, in order.
 7. No move is accepted until the stage has been homed.
+
+## Other rules that a user would notice
+- The tool is a point, so a clamp's box has to include any allowance for the tool's size. A path that comes within half a step of the box crosses it.
+- A new clamp is checked against the whole of the move that's under way, including the part that's done.
+- A clamp's name is up to 64 ASCII letters, digits, `-` and `_`. Its box may reach outside the travel.
+- Speeding up and braking use 4/5 of `--acceleration`, even on a line, and turning uses 3/5. A tight arc, or a curve made of short lines, runs slower than was asked for.
+- `--acceleration` can be at most 500 times `--corner-jump`, and an axis at most 2,000,000 steps long.
+- A move that goes nowhere is accepted and reported in its turn, and the stage slows to a crawl for it.
+- When the stage carries speed into the next move, it passes through a move's last step between two milliseconds, so a poll may never show that step.
+- An arc's two radii may differ by up to 3 steps, and neither may be 0. Two different ends on one spoke from the center are refused, since they could mean no turn or a whole one.
+- Homing runs at half of `--max-speed`, and is checked against the clamps from where the simulated table really is. A stage whose homing is canceled isn't homed, even if it was before.
+- Moves can be queued during a pause. They carry on if the caller who sent them disconnects.
+- A move that ends while the stage is braking for a stop is reported as done.
+- A coordinate beyond ±10,000,000 is a usage error. A line can have 1,024 bytes, and a blank one gets no reply.
+- A caller that's silent for 10 minutes is disconnected, unless it's watching.
