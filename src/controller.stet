@@ -11,6 +11,8 @@ pub const move_ended = tasks.Notify.new()
 
 pub shared port Shared = SharedState<Controller>
 
+// Each change copies the stage. That takes about 10 microseconds with a full queue, since its paths
+// are frozen.
 pub type Controller {
   pub readonly stage: Stage,
   pub readonly history: History = History(),

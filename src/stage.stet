@@ -89,7 +89,7 @@ pub fn Stage.new(machine: Machine, position: Point) -> Stage {
 
 // Lifts Z to the top, and then travels to the X and Y switches. Returns the move's id.
 pub fn Stage.home(edit self) -> Int fails Refusal {
-  claim if fails { identical(self, old self) }
+  claim if fails { identical(self, old self) } else { @clamps == old @clamps }
   claim if succeeds { @planner.destination() == @machine.home() }
 
   if @mode is :stopped { fail :stopped }
@@ -110,7 +110,7 @@ pub fn Stage.home(edit self) -> Int fails Refusal {
 
 // Adds a move to the end of the queue, and returns its id.
 pub fn Stage.queue(edit self, order: Order) -> Int fails Refusal {
-  claim if fails { identical(self, old self) }
+  claim if fails { identical(self, old self) } else { @clamps == old @clamps }
   claim if old @homing is not :homed or old @mode is :stopped { fails }
   claim if succeeds {
     @planner.moves.last() is some(move)
@@ -239,6 +239,8 @@ pub fn Stage.is_at_rest(self) -> Bool {
 pub fn Stage.tick(edit self) -> List<Report> {
   claim (@planner.speed - old @planner.speed).abs() <= @machine.acceleration
   claim if @mode is not :running { @planner.speed == 0 or @planner.speed < old @planner.speed }
+  claim if old @mode is :running and old @planner.moves.size > 0 { @planner.speed > 0 }
+  claim @mode == old @mode and @clamps == old @clamps
   claim if @mode is not :stopped {
     @planner.distance_left() == old @planner.distance_left() - @planner.speed
       and @planner.destination() == old @planner.destination()
