@@ -6,6 +6,7 @@ import subprocess
 import time
 
 PORT = int(os.environ["PORT"])
+LARGEST_CIRCLE = "arc cw 0,1000000,1999000 1000000,1000000 1000000"
 
 
 class Caller:
@@ -38,25 +39,27 @@ def many_callers_jog(job, watcher):
     assert time.monotonic() - started > 0.99, "a one-second move ended early"
 
 
-def largest_circles_among_most_clamps(job, watcher):
-    circle = "arc cw 0,1000000,1999000 1000000,1000000 1000000"
+def full_queue_of_largest_circles(job, watcher):
     job.expect("pause", "ok")
+    for id in range(203, 1203):
+        job.expect(LARGEST_CIRCLE, f"ok {id}")
+    job.expect(LARGEST_CIRCLE, "error queue-full")
+    job.expect("clamp rim 2000000,1000000,0 2000000,1000000,2000000", "error in-the-way")
+    job.expect("clamp first 5,5,5 6,6,6", "ok")
+    job.expect("stop", "ok")
+    for id in range(203, 1203):
+        assert watcher.receive() == f"canceled {id}"
+    job.expect("resume", "ok")
+
+
+def largest_circle_around_most_clamps(job, watcher):
     for n in range(255):
         job.expect(f"clamp {n:064} {n + 9},1000000,0 {n + 9},1000000,2000000", "ok")
-    for id in range(203, 1203):
-        job.expect(circle, f"ok {id}")
-    job.expect(circle, "error queue-full")
-    job.expect("clamp rim 2000000,1000000,0 2000000,1000000,2000000", "error in-the-way")
-    job.expect("clamp last 5,5,5 6,6,6", "ok")
     job.expect("clamp extra 5,5,5 6,6,6", "error too-many-clamps")
     job.send("clamps")
     assert len(job.receive().split()) == 1 + 256
-
-    job.expect("resume", "ok")
-    assert watcher.receive() == "done 203 0,1000000,1999000"
-    job.expect("stop", "ok")  # The next circle has six seconds to go.
-    for id in range(204, 1203):
-        assert watcher.receive() == f"canceled {id}"
+    job.expect(LARGEST_CIRCLE, "ok 1203")
+    assert watcher.receive() == "done 1203 0,1000000,1999000"
 
 
 def main():
@@ -72,7 +75,8 @@ def main():
         job.expect("home", "ok 1")
         assert watcher.receive() == "done 1 0,0,2000000"
         many_callers_jog(job, watcher)
-        largest_circles_among_most_clamps(job, watcher)
+        full_queue_of_largest_circles(job, watcher)
+        largest_circle_around_most_clamps(job, watcher)
         server.terminate()
         assert server.wait(10) == 0
     finally:
