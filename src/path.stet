@@ -82,8 +82,6 @@ pub fn Path.touches(self, region: Region) -> Bool {
   claim result or @never_enters(region)
 
   for index in 0..@segment_count() {
-    invariant every done in 0..index { not @segment(done).touches(region) }
-
     if @segment(index).touches(region) { return true }
   }
 

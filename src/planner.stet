@@ -56,8 +56,6 @@ fn look_ahead(moves: [Move], acceleration: Acceleration) -> Int {
 
   var reach = 0
   for i in reverse 0..moves.size {
-    invariant reach == reach_of(moves[i..], acceleration)
-
     if i + 1 < moves.size and slower_speed(moves[i], moves[i + 1]) is some(speed) {
       reach = min(reach, ramp.braking_distance(speed, acceleration))
     }
@@ -128,18 +126,10 @@ pub fn Planner.tick(edit self, is_braking: Bool) -> List<Move> {
   var finished = List<Move>()
   while @moves.size > 0 and @progress >= @moves[0].path.length {
     invariant identical(finished + @moves, old @moves)
-    invariant @origin
-      == if finished.size == 0 { old @origin } else { (old @moves)[finished.size - 1].path.end() }
-    invariant is_chain(@origin, @moves)
-    invariant if @moves.size == 0 { @origin == old @destination() }
     invariant @moves.sum(move => move.path.length) - @progress == old @distance_left() - @speed
     invariant distance_to_stop(@speed, @acceleration) <= reach_of(@moves, @acceleration) - @progress
-    invariant every move in finished { @speed <= move.top_speed }
     invariant if @moves.size > 0 { @speed <= max(@moves[0].top_speed, @acceleration) }
     invariant if @moves.size > 0 and @progress > 0 { @speed <= @moves[0].top_speed }
-    invariant every i in 1..old @moves.size {
-      if i <= finished.size { @speed <= max((old @moves)[i].corner_speed, @acceleration) }
-    }
 
     proof if @moves.size > 1 and slower_speed(@moves[0], @moves[1]) is some(limit) {
       ramp.faster_needs_more_room(@speed, limit, @acceleration)
@@ -158,8 +148,5 @@ pub fn Planner.tick(edit self, is_braking: Bool) -> List<Move> {
 proof fn pushing_keeps_reach(moves: [Move], move: Move, acceleration: Acceleration) {
   claim reach_of(moves + [move], acceleration) >= reach_of(moves, acceleration)
 
-  if moves.size > 1 {
-    pushing_keeps_reach(moves[1..], move, acceleration)
-    prove identical((moves + [move])[1..], moves[1..] + [move])
-  }
+  if moves.size > 1 { pushing_keeps_reach(moves[1..], move, acceleration) }
 }

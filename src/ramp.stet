@@ -36,11 +36,9 @@ pub fn next_speed(speed: Speed, wanted: Speed, room: Int, acceleration: Accelera
 
   var safe: Speed = max(speed - acceleration, 0)
   var highest: Speed = max(min(wanted, speed + acceleration), safe)
-  spec ceiling = highest
   while safe < highest {
-    invariant speed - acceleration <= safe <= highest <= ceiling
+    // Braking hardest is safe, and the binary search only moves up to other safe speeds.
     invariant safe + distance_to_stop(safe, acceleration) <= room
-    invariant highest == ceiling or highest + 1 + distance_to_stop(highest + 1, acceleration) > room
 
     middle = (safe + highest + 1) / 2
     if middle + braking_distance(middle, acceleration) <= room {

@@ -104,6 +104,8 @@ pub proof fn touches_if_entered(segment: Segment, region: Region, fraction: Frac
   overlap_covers(from.x, to.x, region.low.x, region.high.x, fraction)
   overlap_covers(from.y, to.y, region.low.y, region.high.y, fraction)
   overlap_covers(from.z, to.z, region.low.z, region.high.z, fraction)
+
+  // All three overlaps cover the same fraction, so each pair of them meets.
   x = overlap(from.x, to.x, region.low.x, region.high.x)
   y = overlap(from.y, to.y, region.low.y, region.high.y)
   z = overlap(from.z, to.z, region.low.z, region.high.z)

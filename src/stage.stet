@@ -163,9 +163,7 @@ fn Stage.check_path(self, path: Path) fails Refusal {
   claim if succeeds { is_safe(path, @machine, @clamps) }
 
   if not path.is_inside(@machine.workspace()) { fail :out_of_travel }
-  for index, clamp in @clamps {
-    invariant every earlier in @clamps[..index] { path.never_enters(earlier.region) }
-
+  for clamp in @clamps {
     if path.touches(clamp.region) { fail :crosses_clamp(clamp.name) }
   }
 }
@@ -195,9 +193,7 @@ pub fn Stage.add_clamp(edit self, take clamp: Clamp) fails Refusal {
   if @clamps.any(other => other.name == clamp.name) { fail :name_taken }
   if @clamps.size >= max_clamps { fail :too_many_clamps }
   if clamp.region.contains(@planner.origin) { fail :in_the_way }
-  for index, move in @planner.moves {
-    invariant every earlier in @planner.moves[..index] { earlier.path.never_enters(clamp.region) }
-
+  for move in @planner.moves {
     if move.path.touches(clamp.region) { fail :in_the_way }
   }
 
