@@ -2,6 +2,7 @@ import math { tau }
 import random
 import ./fixtures { at, NearPoint }
 import ./machine { standard }
+import ./observer { Observer, Promise, runs_dry_smoothly }
 
 fn Stage.run(edit self) -> List<Report> {
   var reports = List<Report>()
@@ -9,13 +10,13 @@ fn Stage.run(edit self) -> List<Report> {
   reports
 }
 
-fn Stage.go(edit self, shape: Shape, speed: Int = 100_000) -> ignorable Int {
-  @queue(Order { shape, speed })
+fn Stage.go(edit self, shape: Shape, speed: Int? = none) -> ignorable Int {
+  @queue(Order { shape, speed: speed else @machine.max_speed })
 }
 
 // Homing and getting there are moves 1 and 2.
-fn homed_at(point: Point) -> Stage {
-  var stage = Stage(standard, standard.home())
+fn homed_at(point: Point, machine: Machine = standard) -> Stage {
+  var stage = Stage(machine, machine.home())
   _ = stage.home()
   _ = stage.run()
   stage.go(:line(point))
@@ -208,103 +209,70 @@ test "a stage whose homing is stopped isn't homed" {
   expect stage.go(:jog(at(1, 0, 0))) fails :not_homed
 }
 
-// The tests below judge the stage from outside, by the step that it's on after each tick.
+// The tests below judge the stage from outside, on machines at the ends of the options' ranges.
 
-fn distance(a: Point, b: Point) -> F64 {
-  F64(a.x - b.x).hypot(F64(a.y - b.y)).hypot(F64(a.z - b.z))
-}
+const widest = at(2_000_000, 2_000_000, 2_000_000)
 
-const window = 20     // in ticks
-const rounding = 1.1  // how far a step can be from the ideal path
+const machines: List<Machine> = [
+  standard,
+  // Its crawl is 80,000 steps a second.
+  Machine { travel: widest, max_speed: 1_000_000, acceleration: 100_000_000, corner_jump: 200_000 },
+  // It can't go as fast as its crawl.
+  Machine { max_speed: 20_000, acceleration: 100_000_000, corner_jump: 1_000_000 },
+  // It never has the room to reach its top speed.
+  Machine { max_speed: 1_000_000, acceleration: 50_000, corner_jump: 100 },
+  Machine { travel: at(90, 90, 20), max_speed: 30, acceleration: 10, corner_jump: 1 },
+]
 
-// Whether the trail's last two windows differ in velocity by no more than the acceleration limit
-// allows, along with one jump for each corner in them.
-fn is_smooth(trail: [Point], corners: Int) -> Bool {
-  if trail.size <= 2 * window { return true }
-  last = trail.size - 1
-  (a, b, c) = (trail[last - 2 * window], trail[last - window], trail[last])
-  swerve = distance(c, at(2 * b.x - a.x, 2 * b.y - a.y, 2 * b.z - a.z))
-  seconds = F64(window) / 1000.0
-  allowed = F64(standard.acceleration) * seconds + F64(corners * standard.corner_jump)
-  swerve <= allowed * seconds + 4.0 * rounding
-}
-
-fn Stage.runs_dry_smoothly(edit self, corners: Int) -> Bool {
-  var trail = List<Point>(), ticks_at_rest = 0
-  while ticks_at_rest < 2 * window {
-    _ = @tick()
-    trail.push(@planner.position())
-    if not is_smooth(trail, corners) { return false }
-    if @is_at_rest() { ticks_at_rest += 1 }
-  }
-
-  true
+// Scales a distance on the standard machine to one that takes about as long on this one.
+fn scaled(steps: Int, machine: Machine) -> Int {
+  steps * max(min(machine.max_speed, machine.acceleration / 5), 25) / 100_000
 }
 
 test "braking on a curve keeps to the acceleration limit" {
-  var stage = homed_at(at(0, 90_000, 0))
-  center = at(each(500, 9_000, 33_000, 90_000), 90_000, 0)
-  stage.go(turning(:clockwise, at(0, 90_000, each(0, 50_000)), center))
-  expect stage.runs_dry_smoothly(corners: 0)
+  machine = each(machines)
+  radius = max(scaled(each(5, 500, 9_000, 33_000, 90_000), machine), 1)
+  start = at(0, radius, machine.travel.z)
+  var stage = homed_at(start, machine)
+  stage.go(turning(:clockwise, at(0, radius, each(start.z, 0)), at(radius, radius, 0)))
+  expect runs_dry_smoothly(edit stage, corners: 0)
 }
 
 test "a circle that's made of short lines keeps to the acceleration limit" {
-  var stage = homed_at(at(20_000, 10_000, 0))
+  machine = each(machines)
+  radius = scaled(10_000, machine)
+  var stage = homed_at(at(2 * radius, radius, machine.travel.z), machine)
   for side in 1..=200 {
     angle = tau * F64(side) / 200.0
-    x = (10_000.0 * (1.0 + angle.cos())).round().to_int() else panic("it's finite")
-    y = (10_000.0 * (1.0 + angle.sin())).round().to_int() else panic("it's finite")
-    stage.go(:line(at(x, y, 0)))
+    x = (F64(radius) * (1.0 + angle.cos())).round().to_int() else panic("it's finite")
+    y = (F64(radius) * (1.0 + angle.sin())).round().to_int() else panic("it's finite")
+    stage.go(:line(at(x, y, machine.travel.z)))
   }
 
-  expect stage.runs_dry_smoothly(corners: 0)
+  expect runs_dry_smoothly(edit stage, corners: 0)
 }
 
 test "a corner changes the velocity by one jump at most" (to: NearPoint) {
-  var stage = homed_at(at(0, 30_000, 25_000))
-  stage.go(:jog(at(30_000, 0, 0)))
-  stage.go(:jog(at(4000 * (to.x - 6), 4000 * (to.y - 6), 4000 * (to.z - 6))))
-  expect stage.runs_dry_smoothly(corners: 1)
+  machine = each(machines)
+  unit = scaled(4000, machine)
+  var stage = homed_at(at(0, 8 * unit, machine.travel.z - 6 * unit), machine)
+  stage.go(:jog(at(8 * unit, 0, 0)))
+  stage.go(:jog(at(unit * (to.x - 6), unit * (to.y - 6), unit * (to.z - 6))))
+  expect runs_dry_smoothly(edit stage, corners: 1)
 }
 
-// What a caller has been promised, and what it has seen.
-data Promise { id: Int, end: Point, speed: Int }
-
-type Observer {
-  promises: List<Promise> = [],
-  clamps: List<Region> = [],
-  trail: List<Point>,
-  corner_ticks: List<Int> = [],
+test "homing keeps to the acceleration limit" {
+  machine = each(machines)
+  far = scaled(40_000, machine)
+  var stage = Stage(machine, at(far, far, machine.travel.z - far))
+  _ = stage.home()
+  expect runs_dry_smoothly(edit stage, corners: 1)
+  expect stage.homing is :homed and stage.planner.position() == at(0, 0, machine.travel.z)
 }
 
-fn Observer.position(self) -> Point { @trail[@trail.size - 1] }
-
-fn Observer.watch_tick(edit self, edit stage: Stage) {
-  fastest = @promises.first()?.speed else 0
-  longest_tick = F64(fastest) / 1000.0 + 2.0 * rounding
-  reports = stage.tick()
-  now = stage.planner.position()
-  expect distance(now, @position()) <= longest_tick
-  expect standard.workspace().contains(now) and not @clamps.any(clamp => clamp.contains(now))
-
-  for report in reports {
-    promise = @promises.remove(0)
-    if report is :canceled(id) {
-      expect id == promise.id and stage.mode is :stopped
-    } else {
-      expect report == :done(promise.id, promise.end) and distance(now, promise.end) <= longest_tick
-      expect not @promises.is_empty() or now == promise.end
-      @corner_ticks.push(@trail.size)
-    }
-  }
-
-  @trail.push(now)
-  expect is_smooth(@trail, @corner_ticks.count(tick => tick >= @trail.size - 1 - 2 * window))
-}
-
-// From one step to thousands, either way.
-fn any_offset(edit rng: random.Rng) -> Point {
-  scale = [1, 30, 1000, 8000][rng.below(4)]
+// From one step to as far as the machine goes in a few hundred ticks, either way.
+fn any_offset(edit rng: random.Rng, machine: Machine) -> Point {
+  scale = max(scaled([0, 30, 1000, 8000][rng.below(4)], machine), 1)
   at(
     rng.below(2 * scale + 1) - scale,
     rng.below(2 * scale + 1) - scale,
@@ -312,9 +280,9 @@ fn any_offset(edit rng: random.Rng) -> Point {
   )
 }
 
-fn Observer.send_any_move(edit self, edit stage: Stage, edit rng: random.Rng) {
-  from = @promises.last()?.end else @position()
-  by = any_offset(edit rng)
+fn send_any_move(edit stage: Stage, edit observer: Observer, edit rng: random.Rng) {
+  from = observer.promises.last()?.end else observer.position()
+  by = any_offset(edit rng, stage.machine)
   near = at(from.x + by.x, from.y + by.y, from.z + by.z)
 
   // A quarter turn around `near`, give or take a step.
@@ -325,31 +293,56 @@ fn Observer.send_any_move(edit self, edit stage: Stage, edit rng: random.Rng) {
     else => (turning(arc.Turn.all[rng.below(2)], around, near), around)
   }
 
-  speed = 3000 + rng.below(97_001)
+  slowest = min(max(scaled(3000, stage.machine), 3), stage.machine.max_speed)
+  speed = slowest + rng.below(stage.machine.max_speed - slowest + 1)
   id = stage.go(shape, speed) catch _ { return }
-  @promises.push(Promise { id, end, speed })
+  observer.promises.push(Promise { id, end, speed })
 }
 
-test "every rule holds through a random session" (seed: u32) {
-  start = at(15_000, 15_000, 40_000)
-  var stage = homed_at(start), observer = Observer { trail: [start] }, rng = random.new(seed)
+fn run_random_session(machine: Machine, edit rng: random.Rng) {
+  inset = scaled(15_000, machine)
+  var stage = homed_at(at(inset, inset, machine.travel.z - scaled(10_000, machine)), machine)
+  var observer = Observer(stage)
   for turn in 0..80 {
     match rng.below(20) {
       0 => stage.pause()
       1 => stage.stop()
       2..=4 => stage.resume() catch _ {}
       5 => {
-        corner = observer.position().plus(any_offset(edit rng)) else panic("it's near the stage")
-        opposite = corner.plus(any_offset(edit rng)) else panic("it's near the stage")
+        corner = observer.position().plus(any_offset(edit rng, machine)) else panic("it's near")
+        opposite = corner.plus(any_offset(edit rng, machine)) else panic("it's near")
         stage.clamp("c{turn}", corner, opposite) catch _ { continue }
         observer.clamps.push(Region.spanning(corner, opposite))
       }
       6..=10 => for _ in 0..rng.below(500) { observer.watch_tick(edit stage) }
-      else => observer.send_any_move(edit stage, edit rng)
+      else => send_any_move(edit stage, edit observer, edit rng)
     }
   }
 
   if stage.mode is :paused { stage.resume() }
   while not stage.is_at_rest() { observer.watch_tick(edit stage) }
   expect observer.promises.is_empty()
+}
+
+test "every rule holds through a random session" (seed: u32) {
+  var rng = random.new(seed)
+  run_random_session(each(machines), edit rng)
+}
+
+// Each power of ten is as likely as the others.
+fn any_number(edit rng: random.Rng, low: Int, high: Int) -> Int {
+  (F64(low) * (F64(high + 1) / F64(low)).pow(rng.float())).to_int_clamped(low, high)
+}
+
+test "every rule holds through a random session on a random machine" (seed: u32) {
+  var rng = random.new(seed)
+  acceleration = any_number(edit rng, 10, 100_000_000)
+  machine = Machine {
+    travel: widest,
+    max_speed: any_number(edit rng, 1, 1_000_000),
+    acceleration,
+    corner_jump: any_number(edit rng, acceleration.ceil_div(500), 1_000_000),
+  }
+
+  run_random_session(machine, edit rng)
 }
