@@ -1,8 +1,10 @@
 // Judges a stage from outside, by the step that it's on after each tick. It does its own geometry,
 // so that a slip in the stage's can't hide.
+import math { tau }
+import ./arc { Arc }
 import ./machine { Machine }
 import ./space { Point, Region }
-import ./stage { Report, Stage }
+import ./stage { Order, Refusal, Report, Stage }
 
 const rounding = 1.1  // how far a step can be from the ideal path
 
@@ -45,18 +47,120 @@ pub fn runs_dry_smoothly(edit stage: Stage, corners: Int) -> Bool {
   true
 }
 
-// What a caller has been promised, and what it has seen.
-pub data Promise { id: Int, end: Point, speed: Int }
+// A place that needn't be on a step.
+data Spot { x: F64, y: F64, z: F64 }
 
+fn Spot.at(point: Point) -> Spot { Spot { x: F64(point.x), y: F64(point.y), z: F64(point.z) } }
+
+fn Spot.distance_to(self, other: Spot) -> F64 {
+  ((@x - other.x).powi(2) + (@y - other.y).powi(2) + (@z - other.z).powi(2)).sqrt()
+}
+
+// How far the spot is outside the region, on its worst axis. It's negative inside.
+fn Spot.gap_to(self, region: Region) -> F64 {
+  (low, high) = (Spot.at(region.low), Spot.at(region.high))
+  max(max(max(low.x - @x, @x - high.x), max(low.y - @y, @y - high.y)), max(low.z - @z, @z - high.z))
+}
+
+// The path that a caller has in mind.
+data Ideal { from: Point, to: Point, curve: Arc? = none }
+
+fn Ideal.new(from: Point, order: Order) -> Ideal {
+  match order.shape {
+    :line(to) => Ideal { from, to }
+    :jog(by) => Ideal { from, to: Point { x: from.x + by.x, y: from.y + by.y, z: from.z + by.z } }
+    :arc(curve) => Ideal { from, to: curve.to, curve }
+  }
+}
+
+fn radius_and_angle(point: Point, curve: Arc) -> (F64, F64) {
+  (x, y) = (point.x - curve.center_x, point.y - curve.center_y)
+  (length(x, y, 0), F64(y).atan2(F64(x)))
+}
+
+// Whether it's an arc that NOTES.md rules out.
+fn Ideal.is_bad_arc(self) -> Bool {
+  curve = @curve else return false
+  (first_radius, first_angle) = radius_and_angle(@from, curve)
+  (last_radius, last_angle) = radius_and_angle(@to, curve)
+  min(first_radius, last_radius) == 0.0
+    or (last_radius - first_radius).abs() > 3.0 - 1e-9
+    or (first_angle.is_near(last_angle, 1e-12) and first_radius != last_radius)
+}
+
+// `t` goes from 0 to 1.
+fn Ideal.spot(self, t: F64) -> Spot {
+  (from, to) = (Spot.at(@from), Spot.at(@to))
+  z = from.z + (to.z - from.z) * t
+  curve = @curve
+    else return Spot { x: from.x + (to.x - from.x) * t, y: from.y + (to.y - from.y) * t, z }
+
+  (first_radius, first_angle) = radius_and_angle(@from, curve)
+  (last_radius, last_angle) = radius_and_angle(@to, curve)
+  way = if curve.turn is :clockwise { -1.0 } else { 1.0 }
+  var sweep = way * (last_angle - first_angle)
+  if sweep <= 0.0 { sweep += tau }
+  (radius, angle) = (first_radius + (last_radius - first_radius) * t, first_angle + way * sweep * t)
+  Spot {
+    x: F64(curve.center_x) + radius * angle.cos(),
+    y: F64(curve.center_y) + radius * angle.sin(),
+    z,
+  }
+}
+
+const samples = 200
+
+fn Ideal.spots(self) -> List<Spot> {
+  List.filled_by(samples + 1, i => @spot(F64(i) / F64(samples)))
+}
+
+// It's a little short for an arc.
+fn Ideal.length(self) -> F64 {
+  spots = @spots()
+  var total = 0.0
+  for i in 0..samples { total += spots[i].distance_to(spots[i + 1]) }
+  total
+}
+
+// A move that was accepted, and hasn't been reported.
+data Promise { id: Int, ideal: Ideal, speed: Int }
+
+// A caller that remembers what it has been promised, and what it has seen.
 pub type Observer {
-  pub promises: List<Promise> = [],
-  pub clamps: List<Region> = [],
+  pub readonly promises: List<Promise> = [],
+  pub clamps: Map<Text, Region> = Map(),
   trail: Trail,
   corner_ticks: List<Int> = [],
+  started: Int = 0,  // no later than the tick in which the first promised move began
 }
 
 pub fn Observer.new(stage: Stage) -> Observer { Observer { trail: Trail(stage) } }
 pub fn Observer.position(self) -> Point { @trail.ticks_ago(0) }
+pub fn Observer.destination(self) -> Point { @promises.last()?.ideal.to else @position() }
+
+// Sends a move, which may only be refused for a reason that the observer can see.
+pub fn Observer.send(edit self, edit stage: Stage, order: Order) {
+  ideal = Ideal(@destination(), order)
+  id = stage.queue(order) catch refusal {
+    expect @is_fair(refusal, ideal, stage)
+    return
+  }
+
+  if @promises.is_empty() { @started = @trail.steps.size }
+  @promises.push(Promise { id, ideal, speed: order.speed })
+}
+
+fn Observer.is_fair(self, refusal: Refusal, ideal: Ideal, stage: Stage) -> Bool {
+  margin = ideal.length() / F64(samples) + rounding
+  match refusal {
+    :stopped => stage.mode is :stopped
+    :bad_arc => ideal.is_bad_arc()
+    :out_of_travel => ideal.spots().any(spot => spot.gap_to(stage.machine.workspace()) > -margin)
+    :crosses_clamp(name) =>
+      @clamps.get(name) is some(clamp) and ideal.spots().any(spot => spot.gap_to(clamp) < margin)
+    else => false
+  }
+}
 
 pub fn Observer.watch_tick(edit self, edit stage: Stage) {
   fastest = @promises.first()?.speed else 0
@@ -64,18 +168,29 @@ pub fn Observer.watch_tick(edit self, edit stage: Stage) {
   reports = stage.tick()
   now = stage.planner.position()
   expect distance(now, @position()) <= longest_tick
-  expect stage.machine.workspace().contains(now) and not @clamps.any(clamp => clamp.contains(now))
+  expect stage.machine.workspace().contains(now)
+  expect not @clamps.any((_, clamp) => clamp.contains(now))
 
   tick = @trail.steps.size
   for report in reports {
-    promise = @promises.remove(0)
-    if report is :canceled(id) {
-      expect id == promise.id and stage.mode is :stopped
+    Promise { id, ideal, speed } = @promises.remove(0)
+    if report is :canceled(_) {
+      expect report == :canceled(id) and stage.mode is :stopped and now == @position()
     } else {
-      expect report == :done(promise.id, promise.end) and distance(now, promise.end) <= longest_tick
-      expect not @promises.is_empty() or now == promise.end
+      expect report == :done(id, ideal.to) and distance(now, ideal.to) <= longest_tick
+      expect not @promises.is_empty() or now == ideal.to
+
+      // Rounding would hide a slow move's excess speed in any one tick.
+      expect ideal.length() <= F64(speed * (tick - @started + 1)) / 1000.0 + 1e-6
+      @started = tick
       @corner_ticks.push(tick)
     }
+  }
+
+  // The planner's progress only says where on the ideal path to look.
+  if @promises.first() is some(promise) {
+    t = F64(stage.planner.progress) / F64(stage.planner.moves[0].path.length)
+    expect promise.ideal.spot(t).distance_to(Spot.at(now)) <= rounding
   }
 
   @trail.steps.push(now)

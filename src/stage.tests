@@ -2,7 +2,7 @@ import math { tau }
 import random
 import ./fixtures { at, NearPoint }
 import ./machine { standard }
-import ./observer { Observer, Promise, runs_dry_smoothly }
+import ./observer { Observer, runs_dry_smoothly }
 
 fn Stage.run(edit self) -> List<Report> {
   var reports = List<Report>()
@@ -280,23 +280,27 @@ fn any_offset(edit rng: random.Rng, machine: Machine) -> Point {
   )
 }
 
-fn send_any_move(edit stage: Stage, edit observer: Observer, edit rng: random.Rng) {
-  from = observer.promises.last()?.end else observer.position()
-  by = any_offset(edit rng, stage.machine)
+fn any_order(edit rng: random.Rng, from: Point, machine: Machine) -> Order {
+  by = any_offset(edit rng, machine)
   near = at(from.x + by.x, from.y + by.y, from.z + by.z)
 
-  // A quarter turn around `near`, give or take a step.
-  around = at(near.x + by.y + rng.below(2), near.y - by.x, near.z)
-  (shape, end) = match rng.below(3) {
-    0 => (Shape.line(near), near)
-    1 => (Shape.jog(by), near)
-    else => (turning(arc.Turn.all[rng.below(2)], around, near), around)
+  // Arcs go around `near`, for a whole turn or for any part of one, give or take a step.
+  radius = F64(by.x).hypot(F64(by.y))
+  angle = tau * rng.float()
+  around = at(
+    near.x + (radius * angle.cos()).to_int_clamped(-1_000_000, 1_000_000),
+    near.y + (radius * angle.sin()).to_int_clamped(-1_000_000, 1_000_000),
+    near.z,
+  )
+  shape: Shape = match rng.below(7) {
+    0 | 1 => :line(near)
+    2 | 3 => :jog(by)
+    4 | 5 => turning(arc.Turn.all[rng.below(2)], around, near)
+    else => turning(arc.Turn.all[rng.below(2)], Point { ..from, z: near.z }, near)
   }
 
-  slowest = min(max(scaled(3000, stage.machine), 3), stage.machine.max_speed)
-  speed = slowest + rng.below(stage.machine.max_speed - slowest + 1)
-  id = stage.go(shape, speed) catch _ { return }
-  observer.promises.push(Promise { id, end, speed })
+  slowest = min(max(scaled(3000, machine), 3), machine.max_speed)
+  Order { shape, speed: slowest + rng.below(machine.max_speed - slowest + 1) }
 }
 
 fn run_random_session(machine: Machine, edit rng: random.Rng) {
@@ -312,10 +316,10 @@ fn run_random_session(machine: Machine, edit rng: random.Rng) {
         corner = observer.position().plus(any_offset(edit rng, machine)) else panic("it's near")
         opposite = corner.plus(any_offset(edit rng, machine)) else panic("it's near")
         stage.clamp("c{turn}", corner, opposite) catch _ { continue }
-        observer.clamps.push(Region.spanning(corner, opposite))
+        observer.clamps["c{turn}"] = Region.spanning(corner, opposite)
       }
       6..=10 => for _ in 0..rng.below(500) { observer.watch_tick(edit stage) }
-      else => send_any_move(edit stage, edit observer, edit rng)
+      else => observer.send(edit stage, any_order(edit rng, observer.destination(), machine))
     }
   }
 
