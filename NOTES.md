@@ -19,7 +19,7 @@
 - The tool is a point, so a clamp's box has to include any allowance for the tool's size. A path that comes within half a step of the box crosses it.
 - A new clamp is checked against the whole of the move that's under way, including the part that's done.
 - A clamp's name is up to 64 ASCII letters, digits, `-` and `_`. Its box may reach outside the travel.
-- Speeding up and braking use 4/5 of `--acceleration`, even on a line, and turning uses 3/5. A tight arc, or a curve made of short lines, runs slower than was asked for.
+- Speeding up and braking use 4/5 of `--acceleration`, even on a line, and turning uses 3/5. A tight arc, or a curve made of short lines, runs slower than was asked for. An arc that would turn a long way in one millisecond is slowed further, so that it never covers its diameter in that time.
 - `--acceleration` can be at most 500 times `--corner-jump`, and an axis at most 2,000,000 steps long.
 - A move that goes nowhere is accepted and reported in its turn, and the stage slows to a crawl for it.
 - When the stage carries speed into the next move, it passes through a move's last step between two milliseconds, so a poll may never show that step.

@@ -4,6 +4,7 @@ import ./ramp { Acceleration, Speed }
 import ./space { Point, Region }
 
 const max_travel = 2_000_000
+const ticks_per_second = 1000.0
 
 // One step a second, as a `Speed`.
 pub const step_per_second = 1000
@@ -47,11 +48,19 @@ fn Machine.turning_speed(self, radius: F64) -> F64 {
   (F64(@acceleration) * 3.0 / 5.0 * radius).sqrt()
 }
 
+// If the stage turns a long way in one tick, part of that turn ends up along the path, where it
+// adds to the next change of speed. Staying well under a diameter a tick makes room for that, and
+// costs a wide curve almost nothing.
+fn Machine.curve_speed(self, radius: F64) -> F64 {
+  diameter_a_tick = 2.0 * radius * ticks_per_second
+  1.0 / (1.0 / @turning_speed(radius).powi(2) + 1.0 / diameter_a_tick.powi(2)).sqrt()
+}
+
 // Returns the speed that was asked for, or less if the course bends too tightly for that.
 pub fn Machine.top_speed(self, course: Course, requested: StepsPerSecond) -> Speed {
   claim result <= requested * step_per_second
 
-  slower_of(requested, @turning_speed(course.bend_radius))
+  slower_of(requested, @curve_speed(course.bend_radius))
 }
 
 pub fn Machine.corner_speed(self, before: Course, after: Course) -> Speed {

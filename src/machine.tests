@@ -25,3 +25,9 @@ test "a move that goes nowhere can't hide a corner" { expect speed_turning_to(at
 test "a line runs at the speed that was asked for" {
   expect standard.top_speed(course.line(at(0, 0, 0), at(1, 2, 3)), 777) == 777 * step_per_second
 }
+
+test "a curve is slowed further only if it would turn a long way in one tick" {
+  machine = Machine { acceleration: 100_000_000, corner_jump: 200_000 }
+  expect machine.curve_speed(15.0).is_near(30_000.0 / F64(2.0).sqrt(), 0.01)
+  expect machine.curve_speed(15_000.0) > 0.999 * machine.turning_speed(15_000.0)
+}

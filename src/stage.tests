@@ -213,10 +213,17 @@ test "a stage whose homing is stopped isn't homed" {
 
 const widest = at(2_000_000, 2_000_000, 2_000_000)
 
+// Its crawl is 80,000 steps a second.
+const swiftest = Machine {
+  travel: widest,
+  max_speed: 1_000_000,
+  acceleration: 100_000_000,
+  corner_jump: 200_000,
+}
+
 const machines: List<Machine> = [
   standard,
-  // Its crawl is 80,000 steps a second.
-  Machine { travel: widest, max_speed: 1_000_000, acceleration: 100_000_000, corner_jump: 200_000 },
+  swiftest,
   // It can't go as fast as its crawl.
   Machine { max_speed: 20_000, acceleration: 100_000_000, corner_jump: 1_000_000 },
   // It never has the room to reach its top speed.
@@ -235,6 +242,18 @@ test "braking on a curve keeps to the acceleration limit" {
   start = at(0, radius, machine.travel.z)
   var stage = homed_at(start, machine)
   stage.go(turning(:clockwise, at(0, radius, each(start.z, 0)), at(radius, radius, 0)))
+  expect runs_dry_smoothly(edit stage, corners: 0)
+}
+
+// The first circle decides where in a tick the second one ends. Radii of 1, 14 and 198 once broke
+// the limit, since the stage sped up while its turn still pointed partly along the path.
+test "leaving a tight circle for a wider one keeps to the acceleration limit" {
+  start = at(1000, 1000, swiftest.travel.z)
+  var stage = homed_at(start, swiftest)
+  for radius in [each(1..=4), each(6, 14, 16, 26), each(198, 218, 238)] {
+    stage.go(turning(:counterclockwise, start, at(1000, 1000 + radius, 0)))
+  }
+
   expect runs_dry_smoothly(edit stage, corners: 0)
 }
 
