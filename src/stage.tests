@@ -289,6 +289,50 @@ test "homing keeps to the acceleration limit" {
   expect stage.homing is :homed and stage.planner.position() == at(0, 0, machine.travel.z)
 }
 
+// Each power of ten is as likely as the others.
+fn any_number(edit rng: random.Rng, low: Int, high: Int) -> Int {
+  (F64(low) * (F64(high + 1) / F64(low)).pow(rng.float())).to_int_clamped(low, high)
+}
+
+// A corner's allowance would hide a small excess, so these paths have none.
+test "lines and arcs that join smoothly keep to the acceleration limit" (seed: u32) {
+  machine = each(machines.filter(machine => machine.travel.y >= 200_000))
+  var rng = random.new(seed), east = 1, north = 0
+  var stage = homed_at(at(machine.travel.x / 2, machine.travel.y / 2, machine.travel.z), machine)
+  for _ in 0..12 {
+    Point { x, y, z } = stage.planner.destination()
+    size = any_number(edit rng, 1, 4000)
+    speed = any_number(edit rng, machine.max_speed / 20, machine.max_speed)
+    (ahead_x, ahead_y) = (x + size * east, y + size * north)
+    left = rng.below(3) - 1
+    if left == 0 {
+      stage.go(:line(at(ahead_x, ahead_y, z)), speed)
+    } else {
+      (east, north) = (-left * north, left * east)
+      end = at(ahead_x + size * east, ahead_y + size * north, z)
+      center = at(x + size * east, y + size * north, z)
+      stage.go(turning(if left > 0 { :counterclockwise } else { :clockwise }, end, center), speed)
+    }
+  }
+
+  expect runs_dry_smoothly(edit stage, corners: 0)
+}
+
+test "a line in many pieces takes no longer than its limits call for" {
+  machine = each(machines)
+  piece = max(scaled(2000, machine), 1)
+  var stage = homed_at(machine.home(), machine), ticks = 0
+  for _ in 0..80 { stage.go(:jog(at(piece, 0, 0))) }
+  while not stage.planner.moves.is_empty() {
+    _ = stage.tick()
+    ticks += 1
+  }
+
+  (steps, acceleration) = (F64(80 * piece), 0.8 * F64(machine.acceleration))
+  peak = min(F64(machine.max_speed), (steps * acceleration).sqrt())
+  expect F64(ticks).is_near(1000.0 * (steps / peak + peak / acceleration), 2.0)
+}
+
 // From one step to as far as the machine goes in a few hundred ticks, either way.
 fn any_offset(edit rng: random.Rng, machine: Machine) -> Point {
   scale = max(scaled([0, 30, 1000, 8000][rng.below(4)], machine), 1)
@@ -350,11 +394,6 @@ fn run_random_session(machine: Machine, edit rng: random.Rng) {
 test "every rule holds through a random session" (seed: u32) {
   var rng = random.new(seed)
   run_random_session(each(machines), edit rng)
-}
-
-// Each power of ten is as likely as the others.
-fn any_number(edit rng: random.Rng, low: Int, high: Int) -> Int {
-  (F64(low) * (F64(high + 1) / F64(low)).pow(rng.float())).to_int_clamped(low, high)
 }
 
 test "every rule holds through a random session on a random machine" (seed: u32) {
