@@ -49,6 +49,21 @@ test "the position is unknown, and moves are refused, until homing ends" with sc
   })
 }
 
+test "polling doesn't change the motion" with scenarios {
+  polls = each(0, 7)
+  with_homed_server(() => {
+    expect ask("a", "pause\nline 200000,0,50000 50000") == "ok\nok 2"
+    started = ask("a", "resume\nstatus").cut_last('=').1?.to_int() else panic("it has a time")
+    for _ in 0..polls { _ = status([]) }
+    wait(1s)
+
+    // It takes 125 ticks to reach 50 steps a tick, and loses 3,100 steps in doing so.
+    [place, time] = status(["position", "time"]).words().list() else panic("it has both")
+    ticks = (time.to_int() else panic("it's a number")) - started
+    expect ticks >= 1000 and place == "{50 * ticks - 3100},0,50000"
+  })
+}
+
 test "a caller can poll the stage as it travels" with scenarios {
   with_homed_server(() => {
     expect ask("a", "line 20000,0,50000 10000\njog 0,5,-7 10000") == "ok 2\nok 3"
@@ -112,6 +127,32 @@ test "each watcher gets every report of a burst, in order" with scenarios {
     _ = ask("job", "pause\n{"jog 1,0,0 1\n".repeat(1000)}stop")
     reports = List.filled_by(1000, i => "canceled {i + 2}\n").join("")
     for name in ["a", "b"] { expect receive(name) == reports }
+  })
+}
+
+// It takes 100 ms for each 250 moves.
+fn cancel_many_moves(count: Int) {
+  for _ in 0..count / 250 {
+    replies = ask("job", "resume\npause\n{"jog 1,0,0 1\n".repeat(250)}stop")
+    expect not replies.contains("error")
+  }
+}
+
+test "a watcher that falls behind is told so, and the oldest outcomes are forgotten"
+    with scenarios {
+  set_time_limit(120s)
+  with_homed_server(() => {
+    expect ask("watcher", "watch") == "ok"
+    cancel_many_moves(100_000)
+    expect ask("a", "outcome 1\noutcome 2\noutcome 100001")
+      == "error forgotten\nok canceled 2\nok canceled 100001"
+
+    // The network holds a few thousand reports for the watcher, who hasn't read any.
+    cancel_many_moves(10_000)
+    news = write_bytes("watcher", "", 1s)
+    lines = news.bytes().utf8_lossy().lines()
+    reports = List.filled_by(lines.size - 1, i => "canceled {i + 2}\n").join("")
+    expect news.bytes() == "{reports}error fell-behind\n" and news.is_closed()
   })
 }
 
@@ -222,6 +263,20 @@ test "a line that's no command, or too long, closes the connection" with scenari
 
     long = write_bytes("b", "limits{" ".repeat(2000)}\n", 1s)
     expect long.bytes() == "error line-too-long\n" and long.is_closed()
+  })
+}
+
+test "an arc that's too large to work out is out of travel" with scenarios {
+  with_homed_server(() => {
+    expect ask("a", "arc cw 0,0,50000 10000000,-10000000 100") == "error out-of-travel"
+  })
+}
+
+test "a caller that's silent for 10 minutes is disconnected" with scenarios {
+  with_server(() => {
+    expect ask("a", "clamps") == "ok"
+    expect not write_bytes("a", "", 599s).is_closed()
+    expect write_bytes("a", "", 2s).is_closed()
   })
 }
 
