@@ -59,6 +59,18 @@ pub type Stage {
   claim @planner.acceleration <= @machine.acceleration
   claim is_free(@planner.origin, @machine, @clamps)
   claim every move in @planner.moves { is_safe(move.path, @machine, @clamps) }
+  claim if @homing is :homing {
+    @planner.moves.size > 0 and @planner.destination() == @machine.home()
+  }
+
+  // It only comes to count as homed on the home step, with nothing left to do.
+  claim every method {
+    if old @homing is not :homed and @homing is :homed {
+      old @homing is :homing
+        and @planner.moves.is_empty()
+        and @planner.position() == @machine.home()
+    }
+  }
 
 spec fn is_free(point: Point, machine: Machine, clamps: [Clamp]) -> Bool {
   machine.workspace().contains(point) and every clamp in clamps { not clamp.region.contains(point) }
@@ -83,6 +95,7 @@ pub proof fn never_crashes(stage: Stage) {
 // `position` is where the simulated table happens to be when the power comes on.
 pub fn Stage.new(machine: Machine, position: Point) -> Stage {
   require machine.workspace().contains(position)
+  claim result.homing is :unhomed and result.planner.position() == position
 
   Stage { machine, planner: Planner(position, machine.path_acceleration()) }
 }
@@ -90,7 +103,9 @@ pub fn Stage.new(machine: Machine, position: Point) -> Stage {
 // Lifts Z to the top, and then travels to the X and Y switches. Returns the move's id.
 pub fn Stage.home(edit self) -> Int fails Refusal {
   claim if fails { identical(self, old self) } else { @clamps == old @clamps }
-  claim if succeeds { @planner.destination() == @machine.home() }
+  claim if succeeds {
+    @homing is :homing and @planner.destination() == @machine.home()
+  }
 
   if @mode is :stopped { fail :stopped }
   if not @planner.moves.is_empty() { fail :busy }
@@ -101,10 +116,10 @@ pub fn Stage.home(edit self) -> Int fails Refusal {
   @check_path(lift.path)
   @check_path(traverse.path)
 
-  @homing = :homing
   @last_id += 1
   @push(none, lift, @machine.homing_speed())
   @push(@last_id, traverse, @machine.homing_speed())
+  @homing = :homing
   @last_id
 }
 
@@ -169,7 +184,8 @@ fn Stage.check_path(self, path: Path) fails Refusal {
 }
 
 fn Stage.push(edit self, id: Int?, take route: Course, speed: StepsPerSecond) {
-  proved require route.path.start() == @planner.destination()
+  proved require @homing is not :homing
+    and route.path.start() == @planner.destination()
     and is_safe(route.path, @machine, @clamps)
 
   @planner.push(Move {
@@ -237,6 +253,10 @@ pub fn Stage.tick(edit self) -> List<Report> {
   claim if @mode is not :running { @planner.speed == 0 or @planner.speed < old @planner.speed }
   claim if old @mode is :running and old @planner.moves.size > 0 { @planner.speed > 0 }
   claim @mode == old @mode and @clamps == old @clamps
+
+  // Only a stop can keep homing from ending well, and nothing here undoes it afterward.
+  claim if old @homing is :homing and @mode is not :stopped { @homing is not :unhomed }
+  claim if old @homing is not :homing { @homing == old @homing }
   claim if @mode is not :stopped {
     @planner.distance_left() == old @planner.distance_left() - @planner.speed
       and @planner.destination() == old @planner.destination()
