@@ -81,6 +81,10 @@ pub fn Planner.destination(self) -> Point {
 
 pub spec fn Planner.distance_left(self) -> Int { @moves.sum(move => move.path.length) - @progress }
 
+pub spec fn Planner.distance_to_end_of(self, index: Int) -> Int {
+  @moves.first_items(index + 1).sum(move => move.path.length) - @progress
+}
+
 // If no more moves ever came, the stage could stop by the end of those that it has.
 pub proof fn always_has_room_to_stop(planner: Planner) {
   claim distance_to_stop(planner.speed, planner.acceleration) <= planner.distance_left()
@@ -115,6 +119,7 @@ pub fn Planner.tick(edit self, is_braking: Bool) -> List<Move> {
 
   // Moves finish in order, and the stage is still bound for the same step.
   claim identical(result + @moves, old @moves)
+  claim every i in 0..result.size { (old self).distance_to_end_of(i) <= @speed }
   claim @destination() == old @destination()
   claim @origin
     == if result.size == 0 { old @origin } else { (old @moves)[result.size - 1].path.end() }

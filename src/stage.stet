@@ -59,6 +59,7 @@ pub type Stage {
   claim @planner.acceleration <= @machine.acceleration
   claim is_free(@planner.origin, @machine, @clamps)
   claim every move in @planner.moves { is_safe(move.path, @machine, @clamps) }
+  claim every i, id in ids_of(@planner.moves) { id == @last_ended() + 1 + i }
   claim if @homing is :homing {
     @planner.moves.size > 0 and @planner.destination() == @machine.home()
   }
@@ -71,6 +72,11 @@ pub type Stage {
         and @planner.position() == @machine.home()
     }
   }
+
+spec fn ids_of(moves: [Move]) -> [Int] { moves.filter_map(move => move.id) }
+
+// Every move up to this one has left the queue, and every later one is still in it.
+pub spec fn Stage.last_ended(self) -> Int { @last_id - ids_of(@planner.moves).size }
 
 spec fn is_free(point: Point, machine: Machine, clamps: [Clamp]) -> Bool {
   machine.workspace().contains(point) and every clamp in clamps { not clamp.region.contains(point) }
@@ -96,6 +102,7 @@ pub proof fn never_crashes(stage: Stage) {
 pub fn Stage.new(machine: Machine, position: Point) -> Stage {
   require machine.workspace().contains(position)
   claim result.homing is :unhomed and result.planner.position() == position
+  claim result.last_id == 0 and result.last_ended() == 0
 
   Stage { machine, planner: Planner(position, machine.path_acceleration()) }
 }
@@ -116,9 +123,8 @@ pub fn Stage.home(edit self) -> Int fails Refusal {
   @check_path(lift.path)
   @check_path(traverse.path)
 
-  @last_id += 1
-  @push(none, lift, @machine.homing_speed())
-  @push(@last_id, traverse, @machine.homing_speed())
+  @push(lift, @machine.homing_speed(), has_id: false)
+  @push(traverse, @machine.homing_speed())
   @homing = :homing
   @last_id
 }
@@ -131,6 +137,7 @@ pub fn Stage.queue(edit self, order: Order) -> Int fails Refusal {
     @planner.moves.last() is some(move)
       and identical(@planner.moves, old @planner.moves + [move])
       and move.id == result
+      and result == old @last_id + 1
       and move.top_speed <= order.speed * 1000
       and order.shape.leads(old @planner.destination(), move.path.step_at(move.path.length))
   }
@@ -144,8 +151,7 @@ pub fn Stage.queue(edit self, order: Order) -> Int fails Refusal {
   route = order.shape.course_from(start)
   @check_path(route.path)
 
-  @last_id += 1
-  @push(@last_id, route, order.speed)
+  @push(route, order.speed)
   @last_id
 }
 
@@ -183,13 +189,14 @@ fn Stage.check_path(self, path: Path) fails Refusal {
   }
 }
 
-fn Stage.push(edit self, id: Int?, take route: Course, speed: StepsPerSecond) {
+fn Stage.push(edit self, take route: Course, speed: StepsPerSecond, has_id: Bool = true) {
   proved require @homing is not :homing
     and route.path.start() == @planner.destination()
     and is_safe(route.path, @machine, @clamps)
 
+  if has_id { @last_id += 1 }
   @planner.push(Move {
-    id,
+    id: if has_id { @last_id } else { none },
     path: route.path,
     top_speed: @machine.top_speed(route, speed),
     corner_speed: if @last_course is some(before) {
@@ -262,18 +269,48 @@ pub fn Stage.tick(edit self) -> List<Report> {
       and @planner.destination() == old @planner.destination()
   }
 
+  // The reports are for just the moves that left the queue, in order.
+  claim @last_id == old @last_id and @last_ended() == old @last_ended() + result.size
+  claim every i, report in result { report.id() == old @last_ended() + 1 + i }
+
+  // A move is only done once the stage has covered all of its path, and it's only canceled once a
+  // stop has brought the stage to rest.
+  claim every report in result {
+    match report {
+      :done(id, at) => any i, move in old @planner.moves {
+        move.id == id
+          and at == move.path.end()
+          and (old @planner).distance_to_end_of(i) <= @planner.speed
+      }
+      :canceled(_) => @mode is :stopped and @planner.speed == 0 and @planner.moves.is_empty()
+    }
+  }
+
   prove every move in @planner.moves { is_free(move.path.end(), @machine, @clamps) } by {
     prove is_free(move.path.step_at(move.path.length), @machine, @clamps)
   }
 
   finished = @planner.tick(is_braking: @mode is not :running)
-  var reports = finished.filter_map(move => Report.done(try move.id, move.path.end()))
+  prove ids_of(old @planner.moves) == ids_of(finished) + ids_of(@planner.moves)
+  var reports = done_reports(finished)
   if @homing is :homing and @planner.moves.is_empty() { @homing = :homed }
   if @mode is :stopped and @planner.speed == 0 { reports.append(@cancel_moves()) }
   reports
 }
 
+fn done_reports(moves: [Move]) -> List<Report> {
+  claim result.map(report => report.id()) == ids_of(moves)
+  claim every report in result {
+    report is :done(id, at) and any move in moves { move.id == id and at == move.path.end() }
+  }
+
+  moves.filter_map(move => Report.done(try move.id, move.path.end()))
+}
+
 fn Stage.cancel_moves(edit self) -> List<Report> {
+  claim result.map(report => report.id()) == ids_of(old @planner.moves)
+  claim every report in result { report is :canceled(..) }
+
   reports = @planner.moves.filter_map(move => Report.canceled(try move.id))
   @planner = Planner(@planner.position(), @planner.acceleration)
   if @homing is :homing { @homing = :unhomed }
