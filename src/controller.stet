@@ -19,10 +19,14 @@ pub type Controller {
   pub readonly ticks: Int = 0,  // milliseconds since `started`
   started: MonotonicTime,
 }
+  // No move leaves the queue without its report being recorded.
+  claim @history.last_ended == @stage.last_ended()
 
 fn Controller.visit_tables(edit self, edit visitor: Visitor) { @history.visit_tables(edit visitor) }
 
 pub fn new(take stage: Stage) -> SharedState<Controller> {
+  proved require stage.last_ended() == 0
+
   shared_state.new(Controller { stage, started: Clock.monotonic() }, Controller.visit_tables)
 }
 

@@ -16,6 +16,7 @@ pub fn History.visit_tables(edit self, edit visitor: Visitor) { @reports.visit(e
 
 pub fn History.record(edit self, report: Report) {
   require report.id() == @last_ended + 1
+  proved require report.id() == @last_ended + 1
 
   @reports.push_back(report)
   @last_ended += 1

@@ -64,6 +64,15 @@ pub type Stage {
     @planner.moves.size > 0 and @planner.destination() == @machine.home()
   }
 
+  // Only a tick moves the stage or takes a move from the queue.
+  claim every method except [tick, cancel_moves] {
+    @last_ended() == old @last_ended()
+      and @planner.position() == old @planner.position()
+      and @planner.progress == old @planner.progress
+      and @planner.speed == old @planner.speed
+      and identical(@planner.moves.first_items(old @planner.moves.size), old @planner.moves)
+  }
+
   // It only comes to count as homed on the home step, with nothing left to do.
   claim every method {
     if old @homing is not :homed and @homing is :homed {
