@@ -60,10 +60,21 @@ fn Machine.curve_speed(self, radius: F64) -> F64 {
 pub fn Machine.top_speed(self, course: Course, requested: StepsPerSecond) -> Speed {
   claim result <= requested * step_per_second
 
+  // Turning takes no more than its share of the acceleration. The 1e6 converts the units.
+  claim if 0.1 <= course.bend_radius <= 1e30 {
+    F64(result) * F64(result) <= 0.600001 * F64(@acceleration) * course.bend_radius * 1e6
+  }
+
   slower_of(requested, @curve_speed(course.bend_radius))
 }
 
 pub fn Machine.corner_speed(self, before: Course, after: Course) -> Speed {
+  // The velocity changes by no more than the motors can follow.
+  spec turn = before.exit.change_to(after.entry)
+  claim if 1e-9 <= turn <= 4.0 {
+    F64(result) * turn <= 1.000001 * F64(@corner_jump * step_per_second)
+  }
+
   change = before.exit.change_to(after.entry)  // If it's 0, both limits below are infinite.
 
   // Slight corners that come close together add up to a curve, so they're held to its speed too.
@@ -73,6 +84,7 @@ pub fn Machine.corner_speed(self, before: Course, after: Course) -> Speed {
 
 fn slower_of(limit: StepsPerSecond, steps_per_second: F64) -> Speed {
   claim result <= limit * step_per_second
+  claim if 0.0 <= steps_per_second <= 1e30 { F64(result) <= steps_per_second * 1000.0 }
 
   (steps_per_second * F64(step_per_second)).floor().to_int_clamped(0, limit * step_per_second)
 }

@@ -13,6 +13,8 @@ pub type Path { vertices: List<Vertex>, pub readonly length: Length } where vert
 // Returns a path that's `steps` long. Only its middle comes from floating-point arithmetic.
 pub fn Path.new(from: Point, middle: [Vertex], to: Point, steps: F64) -> Path {
   claim result.start() == from and result.end() == to
+  claim result.vertices == [Vertex.at(from)] + middle + [Vertex.at(to)]
+  claim if 0.0 <= steps <= 1e9 { steps <= 1.000001 * result.steps() }
 
   units = (steps * F64(units_per_step)).ceil().to_int(0, max_length)
     else panic("no path between two points is that long")
@@ -23,9 +25,13 @@ pub fn Path.new(from: Point, middle: [Vertex], to: Point, steps: F64) -> Path {
 
 pub fn line(from: Point, to: Point) -> Path {
   claim result.start() == from and result.end() == to
+  claim result.is_straight()
+  claim result.spans_its_ends()
 
-  steps = F64(to.x - from.x).hypot(F64(to.y - from.y)).hypot(F64(to.z - from.z))
-  Path(from, [], to, steps)
+  (x, y, z) = (F64(to.x - from.x), F64(to.y - from.y), F64(to.z - from.z))
+  straight = Path(from, [], to, (x * x + y * y + z * z).sqrt())
+  proof one_segment_is_straight(straight, from, to)
+  straight
 }
 
 pub fn Path.steps(self) -> F64 { F64(@length) / F64(units_per_step) }
@@ -69,6 +75,20 @@ pub fn Path.step_at(self, distance: Int) -> Point {
   @segment(index).step_at(fraction)
 }
 
+// All the way, the stage is on the step that's nearest to an even journey between the ends.
+pub spec fn Path.is_straight(self) -> Bool {
+  every distance in 0..=@length {
+    segment.is_nearest(@step_at(distance), @start(), @end(), distance, @length)
+  }
+}
+
+// Whether its length, which sets the stage's pace, covers the distance between its ends.
+pub spec fn Path.spans_its_ends(self) -> Bool {
+  (from, to) = (@start(), @end())
+  (x, y, z) = (F64(to.x - from.x), F64(to.y - from.y), F64(to.z - from.z))
+  (x * x + y * y + z * z).sqrt() <= 1.000001 * @steps()
+}
+
 pub spec fn Path.never_enters(self, region: Region) -> Bool {
   every distance in 0..=@length { not region.contains(@step_at(distance)) }
 }
@@ -99,4 +119,17 @@ pub fn Path.is_inside(self, region: Region) -> Bool {
   claim if result { @never_leaves(region) }
 
   @vertices.all(vertex => region.contains(vertex.step()))
+}
+
+proof fn one_segment_is_straight(path: Path, from: Point, to: Point) {
+  require path.vertices == [Vertex.at(from), Vertex.at(to)]
+  claim path.is_straight()
+
+  prove every distance in 0..=path.length {
+    segment.is_nearest(path.step_at(distance), from, to, distance, path.length)
+  } by {
+    (index, fraction) = path.locate(distance)
+    segment.steps_are_nearest(from, to, fraction)
+    prove if distance < path.length { fraction.part == distance and fraction.whole == path.length }
+  }
 }

@@ -62,6 +62,38 @@ fn interpolate(from: Fine, to: Fine, fraction: Fraction) -> Fine {
   from + Int((i128(to - from) * fraction.part).floor_div(fraction.whole))
 }
 
+// Whether `step` is within half a step, on each axis, of the place `part / whole` of the way along.
+pub spec fn is_nearest(step: Point, from: Point, to: Point, part: Int, whole: Int) -> Bool {
+  rounds_to(step.x - from.x, (to.x - from.x) * part, whole)
+    and rounds_to(step.y - from.y, (to.y - from.y) * part, whole)
+    and rounds_to(step.z - from.z, (to.z - from.z) * part, whole)
+}
+
+spec fn rounds_to(steps: Int, numerator: Int, denominator: Int) -> Bool {
+  -denominator <= 2 * (steps * denominator - numerator) <= denominator
+}
+
+pub proof fn steps_are_nearest(from: Point, to: Point, fraction: Fraction) {
+  spec step = Segment { from: Vertex.at(from), to: Vertex.at(to) }.step_at(fraction)
+  claim is_nearest(step, from, to, fraction.part, fraction.whole)
+
+  axis_is_nearest(from.x, to.x, step.x, fraction)
+  axis_is_nearest(from.y, to.y, step.y, fraction)
+  axis_is_nearest(from.z, to.z, step.z, fraction)
+}
+
+proof fn axis_is_nearest(from: Coordinate, to: Coordinate, step: Int, fraction: Fraction) {
+  spec fine =
+    interpolate(from * fine_per_step + half_step, to * fine_per_step + half_step, fraction)
+
+  require step == fine.floor_div(fine_per_step)
+
+  claim rounds_to(step - from, (to - from) * fraction.part, fraction.whole)
+
+  prove step * fine_per_step * fraction.whole <= fine * fraction.whole
+  prove (fine + 1) * fraction.whole <= (step + 1) * fine_per_step * fraction.whole
+}
+
 // The part of a segment that's level with a region on one axis. It lasts from `enter / run` of the
 // way along to `leave / run`.
 data Overlap { enter: Int, leave: Int, run: Int }
