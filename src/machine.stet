@@ -42,7 +42,11 @@ pub fn can_reverse_at_a_crawl(acceleration: StepsPerSecondSquared, jump: StepsPe
 
 // Changing speed gets 4/5 of the acceleration limit, and turning gets 3/5. They act at right
 // angles, so the stage can brake its hardest on its tightest curve and stay within the limit.
-pub fn Machine.path_acceleration(self) -> Acceleration { @acceleration * 4 / 5 }
+pub fn Machine.path_acceleration(self) -> Acceleration {
+  claim 5 * result <= 4 * @acceleration
+
+  @acceleration * 4 / 5
+}
 
 fn Machine.turning_speed(self, radius: F64) -> F64 {
   (F64(@acceleration) * 3.0 / 5.0 * radius).sqrt()
@@ -52,28 +56,42 @@ fn Machine.turning_speed(self, radius: F64) -> F64 {
 // adds to the next change of speed. Staying well under a diameter a tick makes room for that, and
 // costs a wide curve almost nothing.
 fn Machine.curve_speed(self, radius: F64) -> F64 {
+  claim if 0.1 <= radius <= 1e12 { 0.0 <= result <= 1.00000001 * @turning_speed(radius) }
+
+  turning = @turning_speed(radius)
   diameter_a_tick = 2.0 * radius * ticks_per_second
-  1.0 / (1.0 / @turning_speed(radius).powi(2) + 1.0 / diameter_a_tick.powi(2)).sqrt()
+  1.0 / (1.0 / (turning * turning) + 1.0 / (diameter_a_tick * diameter_a_tick)).sqrt()
+}
+
+// Whether turning takes no more than its share of the acceleration, give or take rounding. Proofs
+// about floats need a range. No arc is tighter than this one, and any speed suits a wider one.
+pub spec fn Machine.can_follow(self, course: Course, speed: Speed) -> Bool {
+  opaque
+
+  radius = course.bend_radius
+  not (0.1 <= radius <= 1e12)
+    or F64(speed) / 1000.0 <= 1.000001 * (F64(@acceleration) * 3.0 / 5.0 * radius).sqrt()
+}
+
+// Whether the corner changes the velocity by no more than the motors can follow. A change of
+// heading is 2 at most, and any speed suits one that's under this range.
+pub spec fn Machine.can_turn(self, before: Course, after: Course, speed: Speed) -> Bool {
+  opaque
+
+  change = before.exit.change_to(after.entry)
+  not (1e-9 <= change <= 2.000001) or F64(speed) / 1000.0 * change <= 1.000001 * F64(@corner_jump)
 }
 
 // Returns the speed that was asked for, or less if the course bends too tightly for that.
 pub fn Machine.top_speed(self, course: Course, requested: StepsPerSecond) -> Speed {
   claim result <= requested * step_per_second
-
-  // Turning takes no more than its share of the acceleration. The 1e6 converts the units.
-  claim if 0.1 <= course.bend_radius <= 1e30 {
-    F64(result) * F64(result) <= 0.600001 * F64(@acceleration) * course.bend_radius * 1e6
-  }
+  claim every speed in 0..=result { @can_follow(course, speed) }
 
   slower_of(requested, @curve_speed(course.bend_radius))
 }
 
 pub fn Machine.corner_speed(self, before: Course, after: Course) -> Speed {
-  // The velocity changes by no more than the motors can follow.
-  spec turn = before.exit.change_to(after.entry)
-  claim if 1e-9 <= turn <= 4.0 {
-    F64(result) * turn <= 1.000001 * F64(@corner_jump * step_per_second)
-  }
+  claim every speed in 0..=result { @can_turn(before, after, speed) }
 
   change = before.exit.change_to(after.entry)  // If it's 0, both limits below are infinite.
 
@@ -87,4 +105,8 @@ fn slower_of(limit: StepsPerSecond, steps_per_second: F64) -> Speed {
   claim if 0.0 <= steps_per_second <= 1e30 { F64(result) <= steps_per_second * 1000.0 }
 
   (steps_per_second * F64(step_per_second)).floor().to_int_clamped(0, limit * step_per_second)
+}
+
+pub proof fn any_corner_allows_a_crawl(machine: Machine, before: Course, after: Course) {
+  claim every speed in 0..=machine.acceleration { machine.can_turn(before, after, speed) }
 }

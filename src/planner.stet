@@ -4,6 +4,7 @@
 // stage has to be able to stop. The end of the queue limits it. So does each junction where the
 // stage must slow down, since it's slow enough there if it could stop within that lower speed's
 // braking distance of the junction.
+import ./course { Course }
 import ./path { Path }
 import ./ramp { Acceleration, distance_to_stop, Speed }
 import ./space { Point }
@@ -12,7 +13,8 @@ pub data Move {
   id: Int?,  // A move with no id is the first leg of the next one.
   path: Frozen<Path>,
   top_speed: Speed,
-  corner_speed: Speed,  // the limit at the corner where this move begins
+  corner_speed: Speed,        // the limit at the corner where this move begins
+  course: ProofOnly<Course>,  // what the speeds were worked out from
 } where top_speed > 0
 
 pub type Planner {

@@ -6,11 +6,13 @@ fn at_rest() -> Planner { Planner(at(0, 0, 0), acceleration: step) }
 
 // Speeds here are in steps a tick.
 fn Planner.push_line(edit self, to: Point, top: Int, corner: Int) {
+  route = course.line(@destination(), to)
   @push(Move {
     id: none,
-    path: Frozen.of(path.line(@destination(), to)),
+    path: route.path,
     top_speed: top * step,
     corner_speed: corner * step,
+    course: proof_only(route),
   })
 }
 

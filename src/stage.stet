@@ -56,9 +56,14 @@ pub type Stage {
   pub readonly last_id: Int = 0,  // Moves are numbered from 1.
   last_course: Course? = none,
 }
-  claim @planner.acceleration <= @machine.acceleration
+  claim 5 * @planner.acceleration <= 4 * @machine.acceleration
   claim is_free(@planner.origin, @machine, @clamps)
   claim every move in @planner.moves { is_safe(move.path, @machine, @clamps) }
+  claim suits_motors(@planner.moves, @machine)
+  claim if @planner.moves.last() is some(move) {
+    @last_course is some(course) and identical(course, move.course)
+  }
+
   claim every i, id in ids_of(@planner.moves) { id == @last_ended() + 1 + i }
   claim if @homing is :homing {
     @planner.moves.size > 0 and @planner.destination() == @machine.home()
@@ -94,6 +99,18 @@ spec fn is_free(point: Point, machine: Machine, clamps: [Clamp]) -> Bool {
 spec fn is_safe(path: Path, machine: Machine, clamps: [Clamp]) -> Bool {
   path.never_leaves(machine.workspace())
     and every clamp in clamps { path.never_enters(clamp.region) }
+}
+
+// Any speed that the planner may choose suits the move's own path, and its corner with the move
+// before it.
+spec fn suits_motors(moves: [Move], machine: Machine) -> Bool {
+  every i, move in moves {
+    move.path == move.course.path
+      and every speed in 0..=move.top_speed { machine.can_follow(move.course, speed) }
+      and (i == 0 or every speed in 0..=max(move.corner_speed, machine.acceleration) {
+        machine.can_turn(moves[i - 1].course, move.course, speed)
+      })
+  }
 }
 
 // Whatever callers have done, the stage is within its travel and outside every clamp.
@@ -149,6 +166,7 @@ pub fn Stage.queue(edit self, order: Order) -> Int fails Refusal {
       and result == old @last_id + 1
       and move.top_speed <= order.speed * 1000
       and order.shape.leads(old @planner.destination(), move.path.step_at(move.path.length))
+      and order.shape.is_followed_by(move.course, old @planner.destination())
   }
 
   if @mode is :stopped { fail :stopped }
@@ -172,7 +190,17 @@ spec fn Shape.leads(self, start: Point, end: Point) -> Bool {
   }
 }
 
+spec fn Shape.is_followed_by(self, route: Course, start: Point) -> Bool {
+  match self {
+    :line(_) | :jog(_) => route.path.is_straight()
+      and route.path.spans_its_ends()
+      and identical(route, course.line(start, route.path.end()))
+    :arc(curve) => curve.course_from(start) returns curved and identical(route, curved)
+  }
+}
+
 fn Shape.course_from(self, start: Point) -> Course fails Refusal {
+  claim if succeeds { @is_followed_by(result, start) }
   claim if succeeds {
     result.path.start() == start and @leads(start, result.path.end())
   }
@@ -203,6 +231,10 @@ fn Stage.push(edit self, take route: Course, speed: StepsPerSecond, has_id: Bool
     and route.path.start() == @planner.destination()
     and is_safe(route.path, @machine, @clamps)
 
+  proof if @last_course is some(before) {
+    machine.any_corner_allows_a_crawl(@machine, before, route)
+  }
+
   if has_id { @last_id += 1 }
   @planner.push(Move {
     id: if has_id { @last_id } else { none },
@@ -213,6 +245,7 @@ fn Stage.push(edit self, take route: Course, speed: StepsPerSecond, has_id: Bool
     } else {
       0
     },
+    course: proof_only(route),
   })
 
   @last_course = route
@@ -266,6 +299,7 @@ pub fn Stage.is_at_rest(self) -> Bool {
 // Runs the stage for a millisecond, and reports the moves that ended in it.
 pub fn Stage.tick(edit self) -> List<Report> {
   claim (@planner.speed - old @planner.speed).abs() <= @machine.acceleration
+  claim @planner.speed == 0 or kept_to_limits(old @planner.moves, @planner, @machine)
   claim if @mode is not :running { @planner.speed == 0 or @planner.speed < old @planner.speed }
   claim if old @mode is :running and old @planner.moves.size > 0 { @planner.speed > 0 }
   claim @mode == old @mode and @clamps == old @clamps
@@ -300,11 +334,24 @@ pub fn Stage.tick(edit self) -> List<Report> {
   }
 
   finished = @planner.tick(is_braking: @mode is not :running)
+  prove kept_to_limits(old @planner.moves, @planner, @machine)
   prove ids_of(old @planner.moves) == ids_of(finished) + ids_of(@planner.moves)
   var reports = done_reports(finished)
   if @homing is :homing and @planner.moves.is_empty() { @homing = :homed }
   if @mode is :stopped and @planner.speed == 0 { reports.append(@cancel_moves()) }
   reports
+}
+
+// Whether the last tick's speed suited each of the moves that it covered any of, and each corner
+// that it reached.
+spec fn kept_to_limits(moves: [Move], now: Planner, machine: Machine) -> Bool {
+  finished = moves.size - now.moves.size
+  every i, move in moves {
+    is_covered = i < finished or (i == finished and now.progress > 0)
+    is_reached = 0 < i <= finished
+    (not is_covered or (now.speed <= move.top_speed and machine.can_follow(move.course, now.speed)))
+      and (not is_reached or machine.can_turn(moves[i - 1].course, move.course, now.speed))
+  }
 }
 
 fn done_reports(moves: [Move]) -> List<Report> {
