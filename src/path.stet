@@ -25,7 +25,7 @@ pub fn Path.new(from: Point, middle: [Vertex], to: Point, steps: F64) -> Path {
 
 pub fn line(from: Point, to: Point) -> Path {
   claim result.start() == from and result.end() == to
-  claim result.is_straight()
+  claim result.is_one_segment() and result.is_straight()
   claim result.spans_its_ends()
 
   (x, y, z) = (F64(to.x - from.x), F64(to.y - from.y), F64(to.z - from.z))
@@ -75,6 +75,10 @@ pub fn Path.step_at(self, distance: Int) -> Point {
   @segment(index).step_at(fraction)
 }
 
+pub spec fn Path.is_one_segment(self) -> Bool {
+  @vertices == [Vertex.at(@start()), Vertex.at(@end())]
+}
+
 // All the way, the stage is on the step that's nearest to an even journey between the ends.
 pub spec fn Path.is_straight(self) -> Bool {
   every distance in 0..=@length {
@@ -100,6 +104,7 @@ pub spec fn Path.never_leaves(self, region: Region) -> Bool {
 // Returns whether the path comes within half a step of the region.
 pub fn Path.touches(self, region: Region) -> Bool {
   claim result or @never_enters(region)
+  claim if @is_one_segment() and region.is_clear_of_box(@start(), @end()) { not result }
 
   for index in 0..@segment_count() {
     if @segment(index).touches(region) { return true }
@@ -117,6 +122,7 @@ pub fn Path.touches(self, region: Region) -> Bool {
 
 pub fn Path.is_inside(self, region: Region) -> Bool {
   claim if result { @never_leaves(region) }
+  claim if @is_one_segment() and region.contains(@start()) and region.contains(@end()) { result }
 
   @vertices.all(vertex => region.contains(vertex.step()))
 }

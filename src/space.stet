@@ -49,3 +49,13 @@ pub fn Region.spanning(a: Point, b: Point) -> Region {
 pub fn Region.contains(self, point: Point) -> Bool {
   @low.x <= point.x <= @high.x and @low.y <= point.y <= @high.y and @low.z <= point.z <= @high.z
 }
+
+// Whether the region shares no step with the box that has `a` and `b` at opposite corners.
+pub spec fn Region.is_clear_of_box(self, a: Point, b: Point) -> Bool {
+  max(a.x, b.x) < @low.x
+    or max(a.y, b.y) < @low.y
+    or max(a.z, b.z) < @low.z
+    or min(a.x, b.x) > @high.x
+    or min(a.y, b.y) > @high.y
+    or min(a.z, b.z) > @high.z
+}

@@ -78,6 +78,14 @@ pub type Stage {
       and identical(@planner.moves.first_items(old @planner.moves.size), old @planner.moves)
   }
 
+  // Only `remove_clamp` forgets a clamp, and only `resume` ends a pause or a stop.
+  claim every method except [remove_clamp] { (old @clamps).is_prefix_of(@clamps) }
+  claim every method except [resume] {
+    old @mode is :running or @mode == old @mode or @mode is :stopped
+  }
+
+  claim every method { @machine == old @machine }
+
   // It only comes to count as homed on the home step, with nothing left to do.
   claim every method {
     if old @homing is not :homed and @homing is :homed {
@@ -140,6 +148,18 @@ pub fn Stage.home(edit self) -> Int fails Refusal {
     @homing is :homing and @planner.destination() == @machine.home()
   }
 
+  claim if succeeds {
+    result == old @last_id + 1 and @planner.moves.last()?.id == result
+  }
+
+  // It doesn't drag the tool across the work.
+  claim if succeeds {
+    @planner.moves is [lift, traverse]
+      and lift.path.is_straight()
+      and traverse.path.is_straight()
+      and lift.path.end() == Point { ..old @planner.position(), z: @machine.travel.z }
+  }
+
   if @mode is :stopped { fail :stopped }
   if not @planner.moves.is_empty() { fail :busy }
   here = @planner.destination()
@@ -158,7 +178,7 @@ pub fn Stage.home(edit self) -> Int fails Refusal {
 // Adds a move to the end of the queue, and returns its id.
 pub fn Stage.queue(edit self, order: Order) -> Int fails Refusal {
   claim if fails { identical(self, old self) } else { @clamps == old @clamps }
-  claim if old @homing is not :homed or old @mode is :stopped { fails }
+  claim if not (old self).is_ready_for(order) { fails }
   claim if succeeds {
     @planner.moves.last() is some(move)
       and identical(@planner.moves, old @planner.moves + [move])
@@ -167,6 +187,11 @@ pub fn Stage.queue(edit self, order: Order) -> Int fails Refusal {
       and move.top_speed <= order.speed * 1000
       and order.shape.leads(old @planner.destination(), move.path.step_at(move.path.length))
       and order.shape.is_followed_by(move.course, old @planner.destination())
+  }
+
+  // A stage that refused everything would keep its other claims.
+  claim if (old self).is_ready_for(order) and order.shape is :line(to) {
+    succeeds or not is_free_between(old @planner.destination(), to, @machine, @clamps)
   }
 
   if @mode is :stopped { fail :stopped }
@@ -180,6 +205,21 @@ pub fn Stage.queue(edit self, order: Order) -> Int fails Refusal {
 
   @push(route, order.speed)
   @last_id
+}
+
+spec fn Stage.is_ready_for(self, order: Order) -> Bool {
+  @homing is :homed
+    and @mode is not :stopped
+    and @planner.moves.size < 1000
+    and 1 <= order.speed <= @machine.max_speed
+    and (order.from is none or order.from == @planner.destination())
+}
+
+// Whether the whole box that has `a` and `b` at opposite corners is free.
+spec fn is_free_between(a: Point, b: Point, machine: Machine, clamps: [Clamp]) -> Bool {
+  machine.workspace().contains(a)
+    and machine.workspace().contains(b)
+    and every clamp in clamps { clamp.region.is_clear_of_box(a, b) }
 }
 
 spec fn Shape.leads(self, start: Point, end: Point) -> Bool {
@@ -200,6 +240,7 @@ spec fn Shape.is_followed_by(self, route: Course, start: Point) -> Bool {
 }
 
 fn Shape.course_from(self, start: Point) -> Course fails Refusal {
+  claim if self is :line(_) { succeeds and result.path.is_one_segment() }
   claim if succeeds { @is_followed_by(result, start) }
   claim if succeeds {
     result.path.start() == start and @leads(start, result.path.end())
@@ -219,6 +260,9 @@ fn Shape.course_from(self, start: Point) -> Course fails Refusal {
 
 fn Stage.check_path(self, path: Path) fails Refusal {
   claim if succeeds { is_safe(path, @machine, @clamps) }
+  claim if path.is_one_segment() and is_free_between(path.start(), path.end(), @machine, @clamps) {
+    succeeds
+  }
 
   if not path.is_inside(@machine.workspace()) { fail :out_of_travel }
   for clamp in @clamps {
@@ -274,18 +318,24 @@ pub fn Stage.remove_clamp(edit self, name: Str) fails Refusal {
 
 pub fn Stage.pause(edit self) {
   claim @mode is not :running and identical(@planner, old @planner)
+  claim if old @mode is not :stopped { @mode is :paused }
 
   if @mode is :running { @mode = :paused }
 }
 
 // Moves are refused from now until `resume`, so a caller that's still sending a job can't restart
 // it.
-pub fn Stage.stop(edit self) { @mode = :stopped }
+pub fn Stage.stop(edit self) {
+  claim @mode is :stopped
+
+  @mode = :stopped
+}
 
 // A stop can't be taken back, so this is refused until it has canceled the queue.
 pub fn Stage.resume(edit self) fails Refusal {
   claim identical(@planner, old @planner)
   claim if old @mode is :paused { @mode is :running }
+  claim if old @mode is :stopped and @mode is not :stopped { @planner.moves.is_empty() }
 
   if @mode is :stopped and not @is_at_rest() { fail :busy }
   @mode = :running
@@ -307,10 +357,20 @@ pub fn Stage.tick(edit self) -> List<Report> {
   // Only a stop can keep homing from ending well, and nothing here undoes it afterward.
   claim if old @homing is :homing and @mode is not :stopped { @homing is not :unhomed }
   claim if old @homing is not :homing { @homing == old @homing }
-  claim if @mode is not :stopped {
+
+  // It skips none of the path.
+  claim if @mode is not :stopped or @planner.speed > 0 {
     @planner.distance_left() == old @planner.distance_left() - @planner.speed
       and @planner.destination() == old @planner.destination()
   }
+
+  // A stop cancels the queue where the stage comes to rest. Otherwise what's left is unchanged.
+  claim if @planner.speed == 0 { @planner.position() == old @planner.position() }
+  claim identical(@planner.moves, (old @planner.moves).last_items(@planner.moves.size))
+  claim if @mode is :stopped and @planner.speed == 0 { @planner.moves.is_empty() }
+
+  // The controller skips the ticks of a stage that's at rest.
+  claim if (old self).is_at_rest() { result.is_empty() and @planner.speed == 0 and @is_at_rest() }
 
   // The reports are for just the moves that left the queue, in order.
   claim @last_id == old @last_id and @last_ended() == old @last_ended() + result.size
