@@ -64,3 +64,12 @@ test "a short arc whose radii differ heads for its end, and not along the circle
   short = around_origin(:clockwise, at(60_000, 80_000, 0), at(60_003, 80_000, 0))
   expect short.entry.change_to(Heading { x: 1.0 }) < 0.001
 }
+
+test "an arc whose radii differ spreads that along its length, and bends more for it" {
+  spiral = around_origin(:counterclockwise, at(100, 0, 0), at(-103, 0, 0))
+  expect spiral.path.step_at(spiral.path.length * 2 / 3) == at(-51, 88, 0)  // 102 away, at 120°
+
+  // At its wide end, its velocity is (2π, 3) and its acceleration is (3π, π²).
+  tight = around_origin(:counterclockwise, at(1, 0, 0), at(0, 4, 0))
+  expect tight.bend_radius.is_near(3.552, 0.001)
+}

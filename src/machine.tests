@@ -20,10 +20,19 @@ test "a slight corner onto a short line is taken as a curve" {
   expect speed_turning_to(at(100, 1, 0)) / 100 == 547
 }
 
+test "a slight corner off a short line is taken as a curve" {
+  corner = at(0, 0, 0)
+  (short, long) = (course.line(at(-100, -1, 0), corner), course.line(corner, at(50_000, 0, 0)))
+  expect standard.corner_speed(short, long) / step_per_second / 100 == 547
+}
+
 test "a move that goes nowhere can't hide a corner" { expect speed_turning_to(at(0, 0, 0)) == 0 }
 
 test "a line runs at the speed that was asked for" {
   expect standard.top_speed(course.line(at(0, 0, 0), at(1, 2, 3)), 777) == 777 * step_per_second
+
+  sluggish = Machine { max_speed: 1_000_000, acceleration: 10 }
+  expect sluggish.top_speed(course.line(at(0, 0, 0), at(1, 2, 3)), 1_000_000) == 1_000_000_000
 }
 
 test "a curve is slowed further only if it would turn a long way in one tick" {

@@ -49,6 +49,26 @@ test "the position is unknown, and moves are refused, until homing ends" with sc
   })
 }
 
+test "a status is up to date, and never gives a moving stage a speed of 0" with scenarios {
+  with_server(["--start", "0,0,50000", "--acceleration", "10"], () => {
+    expect ask("a", "home") == "ok 1"
+    expect ask("a", "jog 100,0,0 5") == "ok 2"
+    expect status(["state", "speed"]) == "moving 1"  // It has reached 0.8 steps a second.
+    wait(1m)
+    before = status(["time"]).to_int() else panic("it's a number")
+    since = checkpoint()
+    wait(1003ms)
+    after = status(["time"])
+    expect after == "{before + checkpoint().at - since.at}"
+  })
+}
+
+test "the table starts in the middle of its travel" with scenarios {
+  with_server(["--travel", "10,20,30"], () => {
+    expect ask("a", "clamp pin 5,10,15 5,10,15") == "error in-the-way"
+  })
+}
+
 test "polling doesn't change the motion" with scenarios {
   polls = each(0, 7)
   with_homed_server(() => {
@@ -136,6 +156,26 @@ fn cancel_many_moves(count: Int) {
     replies = ask("job", "resume\npause\n{"jog 1,0,0 1\n".repeat(250)}stop")
     expect not replies.contains("error")
   }
+}
+
+test "a watcher hears promptly of moves that were queued before it came" with scenarios {
+  with_homed_server(() => {
+    expect ask("job", "jog 500,0,0 1000") == "ok 2"
+    expect ask("watcher", "watch") == "ok"
+
+    // The move takes 502 ms, and the two replies have taken 200.
+    expect write_bytes("watcher", "", 295ms).bytes() == ""
+    expect write_bytes("watcher", "", 15ms).bytes() == "done 2 500,0,50000\n"
+  })
+}
+
+test "a watcher that's behind loses nothing by asking to watch again" with scenarios {
+  with_homed_server(() => {
+    expect ask("watcher", "watch") == "ok"
+    cancel_many_moves(10_000)
+    reports = List.filled_by(10_000, i => "canceled {i + 2}\n").join("")
+    expect write_bytes("watcher", "watch\n", 1s).bytes().replace("ok\n", "") == reports
+  })
 }
 
 test "a watcher that falls behind is told so, and the oldest outcomes are forgotten"

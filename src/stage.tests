@@ -42,6 +42,15 @@ test "homing lifts Z before it moves sideways, and moves have to wait for it" {
   expect stage.go(:line(at(0, 0, 0))) == 2
 }
 
+test "homing waits out a pause, and runs at half of the top speed" {
+  var stage = Stage(standard, standard.travel)
+  stage.pause()
+  expect stage.home() == 1 and stage.run() == []
+  stage.resume()
+  stage.run_for(1000)
+  expect stage.planner.speed == 50_000_000
+}
+
 test "a move has to keep to the machine's travel and speed" {
   var stage = homed_at(at(5, 5, 5))
   expect stage.go(
