@@ -66,8 +66,8 @@ test "a short arc whose radii differ heads for its end, and not along the circle
 }
 
 test "an arc whose radii differ spreads that along its length, and bends more for it" {
-  spiral = around_origin(:counterclockwise, at(100, 0, 0), at(-103, 0, 0))
-  expect spiral.path.step_at(spiral.path.length * 2 / 3) == at(-51, 88, 0)  // 102 away, at 120°
+  spiral = around_origin(:counterclockwise, at(100, 0, 0), at(0, 103, 0))
+  expect halfway(spiral) == at(72, 72, 0)  // 101.5 / √2
 
   // At its wide end, its velocity is (2π, 3) and its acceleration is (3π, π²).
   tight = around_origin(:counterclockwise, at(1, 0, 0), at(0, 4, 0))
