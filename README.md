@@ -88,21 +88,44 @@ a refused one starts from a place that you didn't plan for.
 
 ## What's proved
 
-- A move's path ends on exactly the step that was asked for, and starts on the step where the one
-  before it ends. When the queue runs dry, the stage is on the last move's step.
-- The stage is never in a clamp or outside its travel, and neither is any part of a queued path.
-- A refused move changes nothing, and a stage that isn't marked as homed refuses every line and arc.
-- The stage can always stop by the end of its queue. Its speed along the path keeps to the
-  acceleration limit in every millisecond, including in a pause or a stop.
-- It's never faster than a move asked for. It takes a corner no faster than the speed that was worked
-  out for it, or at a crawl that it could stop from in a millisecond. Working out that speed, and a
-  path's length, is only tested.
-- A pause brakes, and skips none of the path. Unless it's paused or stopped, the stage never stalls.
+These hold on every machine that the options allow, for the commands as they were parsed.
+
+- **Steps.** A move's path ends on exactly the step that was asked for, and starts on the step where
+  the one before it ends. When the queue runs dry, the stage is on the last move's step.
+- **Shapes.** On a line or a jog, each axis is always within half a step of the straight way. An arc
+  follows the chords that were worked out for that order. That they lie on its circle is only tested.
+- **Clamps.** The stage is never in a clamp or outside its travel, and neither is any part of a queued
+  path. A clamp stays until it's removed by name.
+- **Refusals.** A refused move changes nothing. A line, jog or arc is refused unless the stage is homed
+  and not stopped, the queue has room, and its speed and `from` are right. A `line` is then accepted
+  if the box between its ends is inside the travel and clear of clamps. That other safe moves are
+  accepted is only tested.
+- **Homing.** The stage starts unhomed, and only comes to count as homed when it's on the home step
+  with nothing queued. Homing goes straight up before it goes sideways.
+- **Stopping in time.** The stage can always stop by the end of its queue. Its speed along the path
+  keeps to the acceleration limit in every millisecond, including in a pause or a stop.
+- **Speed.** It's never faster along a path than the move asked for, and a line's path is as long as
+  the distance between its ends. An arc's length is only tested.
+- **Corners and curves.** Each corner between queued moves changes the velocity by no more than
+  `--corner-jump`, even at a crawl. Turning on an arc takes no more than 3/5 of `--acceleration`. Both
+  go by the headings and the radius that were worked out for those moves, and those are only tested.
+- **Pauses.** A pause brakes, skips none of the path and drops no move. A pause or a stop lasts until
+  `resume`, and a stop cancels the queue where the stage comes to rest. Otherwise it never stalls.
+- **Reports.** Each move that leaves the queue is recorded once, in the order of the ids. It's `done`,
+  with its own step, only when all of its path has been traveled, and `canceled` only when a stop has
+  brought the stage to rest. Looking a report up, and sending it, are only tested.
+
+The proofs about a line's length, corners and curves allow one part in a million for rounding. No proof
+rules out a panic.
 
 ## What's only tested, or checked at run time
 
-- Tested: all that uses floating point. A circle is followed to within a step, braking on a curve
-  keeps to the acceleration limit, and a corner keeps to `--corner-jump`.
-- Tested: that safe moves are accepted, that the stage counts as homed only once it's home, the
-  reports, the protocol, keeping time with the clock, and callers who act at once.
-- Checked at run time: each report is for the move after the last one, so none is skipped or repeated.
+- Tested from outside, on the default machine, four extreme ones and random ones: the
+  stage stays within about a step of the shape that was ordered, and takes no less time than its speed
+  calls for. Turning and changing speed together keep to the acceleration limit, as far as whole steps
+  can show. Each refusal has a cause.
+- Tested: that looking ahead wastes no time, and that corners and curves are no slower than they need
+  to be.
+- Tested: the protocol and each of its errors, watchers, keeping time with the clock, and callers who
+  act at once. The scripts in test/ run the built server at its largest sizes, and when it's full.
+- Checked at run time, as well as proved: each report is for the move after the last one.
