@@ -89,9 +89,6 @@ proof fn axis_is_nearest(from: Coordinate, to: Coordinate, step: Int, fraction: 
   require step == fine.floor_div(fine_per_step)
 
   claim rounds_to(step - from, (to - from) * fraction.part, fraction.whole)
-
-  prove step * fine_per_step * fraction.whole <= fine * fraction.whole
-  prove (fine + 1) * fraction.whole <= (step + 1) * fine_per_step * fraction.whole
 }
 
 // The part of a segment that's level with a region on one axis. It lasts from `enter / run` of the

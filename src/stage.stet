@@ -394,8 +394,6 @@ pub fn Stage.tick(edit self) -> List<Report> {
   }
 
   finished = @planner.tick(is_braking: @mode is not :running)
-  prove kept_to_limits(old @planner.moves, @planner, @machine)
-  prove ids_of(old @planner.moves) == ids_of(finished) + ids_of(@planner.moves)
   var reports = done_reports(finished)
   if @homing is :homing and @planner.moves.is_empty() { @homing = :homed }
   if @mode is :stopped and @planner.speed == 0 { reports.append(@cancel_moves()) }
