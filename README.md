@@ -104,7 +104,7 @@ These hold on every machine that the options allow, for the commands as they wer
   with nothing queued. Homing goes straight up before it goes sideways.
 - **Stopping in time.** The stage can always stop by the end of its queue. Its speed along the path
   keeps to the acceleration limit in every millisecond, including in a pause or a stop.
-- **Speed.** It's never faster along a path than the move asked for, and a line's path is as long as
+- **Speed.** It's never faster along a path than the move asked for, and a line's path is no shorter than
   the distance between its ends. An arc's length is only tested.
 - **Corners and curves.** Each corner between queued moves changes the velocity by no more than
   `--corner-jump`, even at a crawl. Turning on an arc takes no more than 3/5 of `--acceleration`. Both
@@ -115,8 +115,8 @@ These hold on every machine that the options allow, for the commands as they wer
   with its own step, only when all of its path has been traveled, and `canceled` only when a stop has
   brought the stage to rest. Looking a report up, and sending it, are only tested.
 
-The proofs about a line's length, corners and curves allow one part in a million for rounding. No proof
-rules out a panic.
+The proofs about a line's length, corners and curves allow one part in a million for rounding. None of
+this rules out a panic.
 
 ## What's only tested, or checked at run time
 
