@@ -266,6 +266,33 @@ test "leaving a tight circle for a wider one keeps to the acceleration limit" {
   expect runs_dry_smoothly(edit stage, corners: 0)
 }
 
+// The step that's nearest to the place `distance` away at that angle, as seen from above.
+fn step_toward(from: Point, angle: F64, distance: F64) -> Point {
+  x = (distance * angle.cos()).round().to_int() else panic("it's finite")
+  y = (distance * angle.sin()).round().to_int() else panic("it's finite")
+  at(from.x + x, from.y + y, from.z)
+}
+
+// The arc that turns left by about `sweep` radians between two steps, or right if that's negative.
+fn bowed(from: Point, to: Point, sweep: F64) -> Shape {
+  (x, y) = (F64(to.x - from.x), F64(to.y - from.y))
+  radius = x.hypot(y) / 2.0 / (sweep / 2.0).sin()
+  center = step_toward(from, y.atan2(x) + tau / 4.0 - sweep / 2.0, radius)
+  turning(if sweep > 0.0 { :counterclockwise } else { :clockwise }, to, center)
+}
+
+// Half of its turning is on the arcs, and half is at the slight corners between them.
+test "a circle that's made of short, flatter arcs keeps to the acceleration limit" {
+  center = at(20_000, 20_000, 0)
+  var stage = homed_at(step_toward(center, 0.0, 10_000.0))
+  for side in 1..=200 {
+    to = step_toward(center, tau * F64(side) / 200.0, 10_000.0)
+    stage.go(bowed(stage.planner.destination(), to, tau / 400.0))
+  }
+
+  expect runs_dry_smoothly(edit stage, corners: 0)
+}
+
 test "a circle that's made of short lines keeps to the acceleration limit" {
   machine = each(machines)
   radius = scaled(10_000, machine)
