@@ -25,22 +25,24 @@ pub fn Trail.new(stage: Stage) -> Trail {
 fn Trail.ticks_ago(self, ticks: Int) -> Point { @steps[max(@steps.size - 1 - ticks, 0)] }
 
 // Whether the last two windows differ in velocity by no more than the acceleration limit allows,
-// along with one jump for each corner in them.
-fn Trail.is_smooth(self, window: Int, corners: Int) -> Bool {
+// along with one jump if they have a corner. More corners earn no more, or enough slight ones would
+// excuse any acceleration.
+fn Trail.is_smooth(self, window: Int, has_corner: Bool) -> Bool {
   (a, b, c) = (@ticks_ago(2 * window), @ticks_ago(window), @ticks_ago(0))
   swerve = length(a.x - 2 * b.x + c.x, a.y - 2 * b.y + c.y, a.z - 2 * b.z + c.z)
   seconds = F64(window) / 1000.0
-  allowed = F64(@machine.acceleration) * seconds + F64(corners * @machine.corner_jump)
+  jump = if has_corner { @machine.corner_jump } else { 0 }
+  allowed = F64(@machine.acceleration) * seconds + F64(jump)
   swerve <= allowed * seconds + 4.0 * rounding
 }
 
 // Runs the queue dry, and goes on long enough to see how the stage came to rest.
-pub fn runs_dry_smoothly(edit stage: Stage, corners: Int) -> Bool {
+pub fn runs_dry_smoothly(edit stage: Stage, has_corner: Bool = false) -> Bool {
   var trail = Trail(stage), ticks_at_rest = 0
   while ticks_at_rest < 300 {
     _ = stage.tick()
     trail.steps.push(stage.planner.position())
-    if not windows.all(window => trail.is_smooth(window, corners)) { return false }
+    if not windows.all(window => trail.is_smooth(window, has_corner)) { return false }
     if stage.is_at_rest() { ticks_at_rest += 1 }
   }
 
@@ -130,8 +132,8 @@ pub type Observer {
   pub readonly promises: List<Promise> = [],
   pub clamps: Map<Text, Region> = Map(),
   trail: Trail,
-  corner_ticks: List<Int> = [],
-  started: Int = 0,  // no later than the tick in which the first promised move began
+  last_corner: Int? = none,  // the latest tick in which a move was done
+  started: Int = 0,          // no later than the tick in which the first promised move began
 }
 
 pub fn Observer.new(stage: Stage) -> Observer { Observer { trail: Trail(stage) } }
@@ -183,7 +185,7 @@ pub fn Observer.watch_tick(edit self, edit stage: Stage) {
       // Rounding would hide a slow move's excess speed in any one tick.
       expect ideal.length() <= F64(speed * (tick - @started + 1)) / 1000.0 + 1e-6
       @started = tick
-      @corner_ticks.push(tick)
+      @last_corner = tick
     }
   }
 
@@ -195,7 +197,14 @@ pub fn Observer.watch_tick(edit self, edit stage: Stage) {
 
   @trail.steps.push(now)
   for window in windows {
-    corners = @corner_ticks.count(corner => corner >= tick - 2 * window)
-    expect @trail.is_smooth(window, corners)
+    has_corner = @last_corner is some(corner) and corner >= tick - 2 * window
+    expect @trail.is_smooth(window, has_corner)
   }
+}
+
+// Ends any pause, and watches until every promise has been kept.
+pub fn Observer.watch_to_the_end(edit self, edit stage: Stage) {
+  if stage.mode is :paused { stage.resume() }
+  while not stage.is_at_rest() { @watch_tick(edit stage) }
+  expect @promises.is_empty()
 }

@@ -251,7 +251,7 @@ test "braking on a curve keeps to the acceleration limit" {
   start = at(0, radius, machine.travel.z)
   var stage = homed_at(start, machine)
   stage.go(turning(:clockwise, at(0, radius, each(start.z, 0)), at(radius, radius, 0)))
-  expect runs_dry_smoothly(edit stage, corners: 0)
+  expect runs_dry_smoothly(edit stage)
 }
 
 // The first circle decides where in a tick the second one ends. Radii of 1, 14 and 198 once broke
@@ -263,7 +263,7 @@ test "leaving a tight circle for a wider one keeps to the acceleration limit" {
     stage.go(turning(:counterclockwise, start, at(1000, 1000 + radius, 0)))
   }
 
-  expect runs_dry_smoothly(edit stage, corners: 0)
+  expect runs_dry_smoothly(edit stage)
 }
 
 // The step that's nearest to the place `distance` away at that angle, as seen from above.
@@ -290,7 +290,7 @@ test "a circle that's made of short, flatter arcs keeps to the acceleration limi
     stage.go(bowed(stage.planner.destination(), to, tau / 400.0))
   }
 
-  expect runs_dry_smoothly(edit stage, corners: 0)
+  expect runs_dry_smoothly(edit stage)
 }
 
 test "a circle that's made of short lines keeps to the acceleration limit" {
@@ -304,7 +304,7 @@ test "a circle that's made of short lines keeps to the acceleration limit" {
     stage.go(:line(at(x, y, machine.travel.z)))
   }
 
-  expect runs_dry_smoothly(edit stage, corners: 0)
+  expect runs_dry_smoothly(edit stage)
 }
 
 test "a corner changes the velocity by one jump at most" (to: NearPoint) {
@@ -313,7 +313,7 @@ test "a corner changes the velocity by one jump at most" (to: NearPoint) {
   var stage = homed_at(at(0, 8 * unit, machine.travel.z - 6 * unit), machine)
   stage.go(:jog(at(8 * unit, 0, 0)))
   stage.go(:jog(at(unit * (to.x - 6), unit * (to.y - 6), unit * (to.z - 6))))
-  expect runs_dry_smoothly(edit stage, corners: 1)
+  expect runs_dry_smoothly(edit stage, has_corner: true)
 }
 
 test "homing keeps to the acceleration limit" {
@@ -321,7 +321,7 @@ test "homing keeps to the acceleration limit" {
   far = scaled(40_000, machine)
   var stage = Stage(machine, at(far, far, machine.travel.z - far))
   _ = stage.home()
-  expect runs_dry_smoothly(edit stage, corners: 1)
+  expect runs_dry_smoothly(edit stage, has_corner: true)
   expect stage.homing is :homed and stage.planner.position() == at(0, 0, machine.travel.z)
 }
 
@@ -351,7 +351,38 @@ test "lines and arcs that join smoothly keep to the acceleration limit" (seed: u
     }
   }
 
-  expect runs_dry_smoothly(edit stage, corners: 0)
+  expect runs_dry_smoothly(edit stage)
+}
+
+// Neither its top speed nor its allowance for a corner can hide a curve that's taken too fast.
+fn any_strict_machine(edit rng: random.Rng) -> Machine {
+  acceleration = any_number(edit rng, 20_000, 100_000_000)
+  Machine { max_speed: 1_000_000, acceleration, corner_jump: acceleration.ceil_div(500) }
+}
+
+test "a curve keeps to the acceleration limit, however it's cut into lines and arcs" (seed: u32) {
+  var rng = random.new(seed)
+  machine = any_strict_machine(edit rng)
+  center = at(150_000, 100_000, machine.travel.z)
+  radius = F64(any_number(edit rng, 10_000, 60_000))
+  sides = any_number(edit rng, each(5, 200), 600)
+  turn = tau / F64(sides) * [1.0, -1.0][rng.below(2)]
+
+  // The arcs may be flatter than the curve or tighter, or bow inward. The corners do the rest.
+  sweep = turn * each(-0.5, 0.3, 0.5, 0.7, 1.0, 1.5)
+  (lines_in_ten, descent) = ([0, 0, 0, 2, 5, 10][rng.below(6)], [0, 0, 3, 80][rng.below(4)])
+
+  var stage = homed_at(step_toward(center, 0.0, radius), machine)
+  var observer = Observer(stage)
+  for piece in 1..=sides {
+    to = step_toward(Point { ..center, z: center.z - descent * piece }, turn * F64(piece), radius)
+    is_line = rng.below(10) < lines_in_ten
+    shape: Shape = if is_line { :line(to) } else { bowed(observer.destination(), to, sweep) }
+    observer.send(edit stage, Order { shape, speed: machine.max_speed })
+    expect observer.destination() == to
+  }
+
+  observer.watch_to_the_end(edit stage)
 }
 
 test "a line in many pieces takes no longer than its limits call for" {
@@ -422,9 +453,7 @@ fn run_random_session(machine: Machine, edit rng: random.Rng) {
     }
   }
 
-  if stage.mode is :paused { stage.resume() }
-  while not stage.is_at_rest() { observer.watch_tick(edit stage) }
-  expect observer.promises.is_empty()
+  observer.watch_to_the_end(edit stage)
 }
 
 test "every rule holds through a random session" (seed: u32) {
