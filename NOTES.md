@@ -19,7 +19,7 @@
 - The tool is a point, so a clamp's box has to include any allowance for the tool's size. A path that comes within half a step of the box crosses it.
 - A new clamp is checked against the whole of the move that's under way, including the part that's done.
 - A clamp's name is up to 64 ASCII letters, digits, `-` and `_`. Its box may reach outside the travel.
-- Speeding up and braking use 4/5 of `--acceleration`, even on a line, and turning uses 3/5. A tight arc, or a curve made of short lines, runs slower than was asked for. An arc that would turn a long way in one millisecond is slowed further, so that it never covers its diameter in that time.
+- Speeding up and braking use 4/5 of `--acceleration`, even on a line, and turning uses 3/5. A tight arc, or a curve made of short moves, runs slower than was asked for. An arc and the corners at its ends share that 3/5. An arc that would turn a long way in one millisecond is slowed further, so that it never covers its diameter in that time.
 - `--acceleration` can be at most 500 times `--corner-jump`, and an axis at most 2,000,000 steps long.
 - A crawl is the speed that one millisecond of braking can stop: 400 steps a second by default, and 80,000 at the highest acceleration. The stage may take any corner at a crawl.
 - A move that goes nowhere is accepted and reported in its turn, and the stage slows to a crawl for it.

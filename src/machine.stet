@@ -93,11 +93,14 @@ pub fn Machine.top_speed(self, course: Course, requested: StepsPerSecond) -> Spe
 pub fn Machine.corner_speed(self, before: Course, after: Course) -> Speed {
   claim every speed in 0..=result { @can_turn(before, after, speed) }
 
-  change = before.exit.change_to(after.entry)  // If it's 0, both limits below are infinite.
+  change = before.exit.change_to(after.entry)
+  within_jump = slower_of(@max_speed, F64(@corner_jump) / change)  // A change of 0 sets no limit.
 
   // Slight corners that come close together add up to a curve, so they're held to its speed too.
-  radius = min(before.path.steps(), after.path.steps()) / change
-  slower_of(@max_speed, min(F64(@corner_jump) / change, @turning_speed(radius)))
+  // That curve is tighter still if the moves between them bend.
+  curvature = change / min(before.path.steps(), after.path.steps())
+    + 1.0 / min(before.bend_radius, after.bend_radius)
+  min(within_jump, slower_of(@max_speed, @turning_speed(1.0 / curvature)))
 }
 
 fn slower_of(limit: StepsPerSecond, steps_per_second: F64) -> Speed {

@@ -26,6 +26,18 @@ test "a slight corner off a short line is taken as a curve" {
   expect standard.corner_speed(short, long) / step_per_second / 100 == 547
 }
 
+test "a slight corner shares turning's acceleration with the bend on either side of it" {
+  corner = at(0, 0, 0)
+  (short, long) = (course.line(at(-100, -1, 0), corner), course.line(corner, at(50_000, 0, 0)))
+  (before, after) = each(
+    (Course { ..short, bend_radius: 10_000.0 }, long),
+    (short, Course { ..long, bend_radius: 10_000.0 }),
+  )
+
+  // Together they turn as a circle of radius 5,000 does.
+  expect standard.corner_speed(before, after) / step_per_second / 100 == 387
+}
+
 test "a move that goes nowhere can't hide a corner" { expect speed_turning_to(at(0, 0, 0)) == 0 }
 
 test "a line runs at the speed that was asked for" {

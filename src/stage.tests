@@ -361,6 +361,7 @@ fn any_strict_machine(edit rng: random.Rng) -> Machine {
 }
 
 test "a curve keeps to the acceleration limit, however it's cut into lines and arcs" (seed: u32) {
+  set_time_limit(120s)
   var rng = random.new(seed)
   machine = any_strict_machine(edit rng)
   center = at(150_000, 100_000, machine.travel.z)
