@@ -266,6 +266,25 @@ test "leaving a tight circle for a wider one keeps to the acceleration limit" {
   expect runs_dry_smoothly(edit stage)
 }
 
+test "braking on an arc whose radii differ keeps to the acceleration limit" {
+  var stage = homed_at(at(79, 114, 50_000), Machine { acceleration: 1000 })
+  stage.go(:line(at(100, 104, 50_000)))
+  stage.go(turning(:clockwise, at(101, 100, 50_000), at(100, 100, 0)))
+  while stage.tick().is_empty() {}
+  stage.pause()
+
+  // The arc is a quarter of a turn, in which its radius falls from 4 to 1.
+  var xs = List<F64>(), ys = List<F64>()
+  for _ in 0..3 {
+    t = F64(stage.planner.progress) / F64(stage.planner.moves[0].path.length)
+    xs.push((4.0 - 3.0 * t) * (t * tau / 4.0).sin())
+    ys.push((4.0 - 3.0 * t) * (t * tau / 4.0).cos())
+    _ = stage.tick()
+  }
+
+  expect 1e6 * (xs[0] - 2.0 * xs[1] + xs[2]).hypot(ys[0] - 2.0 * ys[1] + ys[2]) <= 1000.0
+}
+
 // The step that's nearest to the place `distance` away at that angle, as seen from above.
 fn step_toward(from: Point, angle: F64, distance: F64) -> Point {
   x = (distance * angle.cos()).round().to_int() else panic("it's finite")
