@@ -7,41 +7,47 @@ import ./space { Point, Region }
 import ./stage { Order, Refusal, Report, Stage }
 
 const rounding = 1.1  // how far a step can be from the ideal path
+const float_error = 1e-8
 
 // In ticks. A short window shows a jolt on a fast machine, and a long one rises above the rounding
 // on a slow one.
 const windows = [1, 4, 20, 150, 1500]
+const settling_ticks = 300  // how long a stage is watched once it's at rest
 
 fn length(x: Int, y: Int, z: Int) -> F64 { F64(x * x + y * y + z * z).sqrt() }
 fn distance(a: Point, b: Point) -> F64 { length(a.x - b.x, a.y - b.y, a.z - b.z) }
 
 // Where the stage has been after each tick. It was at rest before the first.
-pub type Trail { machine: Machine, steps: List<Point> }
-
-pub fn Trail.new(stage: Stage) -> Trail {
-  Trail { machine: stage.machine, steps: [stage.planner.position()] }
+type Trail {
+  machine: Machine,
+  spots: List<Spot>,
+  tolerance: F64,  // how far a spot can be from the ideal path
 }
 
-fn Trail.ticks_ago(self, ticks: Int) -> Point { @steps[max(@steps.size - 1 - ticks, 0)] }
+fn Trail.new(stage: Stage, tolerance: F64) -> Trail {
+  Trail { machine: stage.machine, spots: [Spot.at(stage.planner.position())], tolerance }
+}
+
+fn Trail.ticks_ago(self, ticks: Int) -> Spot { @spots[max(@spots.size - 1 - ticks, 0)] }
 
 // Whether the last two windows differ in velocity by no more than the acceleration limit allows,
 // along with one jump if they have a corner. More corners earn no more, or enough slight ones would
 // excuse any acceleration.
 fn Trail.is_smooth(self, window: Int, has_corner: Bool) -> Bool {
   (a, b, c) = (@ticks_ago(2 * window), @ticks_ago(window), @ticks_ago(0))
-  swerve = length(a.x - 2 * b.x + c.x, a.y - 2 * b.y + c.y, a.z - 2 * b.z + c.z)
+  swerve = (a.x - 2.0 * b.x + c.x).hypot(a.y - 2.0 * b.y + c.y).hypot(a.z - 2.0 * b.z + c.z)
   seconds = F64(window) / 1000.0
   jump = if has_corner { @machine.corner_jump } else { 0 }
   allowed = F64(@machine.acceleration) * seconds + F64(jump)
-  swerve <= allowed * seconds + 4.0 * rounding
+  swerve <= allowed * seconds + 4.0 * @tolerance
 }
 
 // Runs the queue dry, and goes on long enough to see how the stage came to rest.
 pub fn runs_dry_smoothly(edit stage: Stage, has_corner: Bool = false) -> Bool {
-  var trail = Trail(stage), ticks_at_rest = 0
-  while ticks_at_rest < 300 {
+  var trail = Trail(stage, rounding), ticks_at_rest = 0
+  while ticks_at_rest < settling_ticks {
     _ = stage.tick()
-    trail.steps.push(stage.planner.position())
+    trail.spots.push(Spot.at(stage.planner.position()))
     if not windows.all(window => trail.is_smooth(window, has_corner)) { return false }
     if stage.is_at_rest() { ticks_at_rest += 1 }
   }
@@ -131,14 +137,24 @@ data Promise { id: Int, ideal: Ideal, speed: Int }
 pub type Observer {
   pub readonly promises: List<Promise> = [],
   pub clamps: Map<Text, Region> = Map(),
+  pub readonly position: Point,
   trail: Trail,
+  unrounded: Trail,  // It shows an excess of acceleration that's too small or brief for steps to.
+  has_corners: Bool,  // If the moves join smoothly, the stage is allowed no jump between them.
   last_corner: Int? = none,  // the latest tick in which a move was done
-  started: Int = 0,          // no later than the tick in which the first promised move began
+  started: Int = 0,  // no later than the tick in which the first promised move began
 }
 
-pub fn Observer.new(stage: Stage) -> Observer { Observer { trail: Trail(stage) } }
-pub fn Observer.position(self) -> Point { @trail.ticks_ago(0) }
-pub fn Observer.destination(self) -> Point { @promises.last()?.ideal.to else @position() }
+pub fn Observer.new(stage: Stage, has_corners: Bool = true) -> Observer {
+  Observer {
+    position: stage.planner.position(),
+    trail: Trail(stage, rounding),
+    unrounded: Trail(stage, float_error),
+    has_corners,
+  }
+}
+
+pub fn Observer.destination(self) -> Point { @promises.last()?.ideal.to else @position }
 
 // Sends a move, which may only be refused for a reason that the observer can see.
 pub fn Observer.send(edit self, edit stage: Stage, order: Order) {
@@ -148,7 +164,7 @@ pub fn Observer.send(edit self, edit stage: Stage, order: Order) {
     return
   }
 
-  if @promises.is_empty() { @started = @trail.steps.size }
+  if @promises.is_empty() { @started = @trail.spots.size }
   @promises.push(Promise { id, ideal, speed: order.speed })
 }
 
@@ -169,15 +185,16 @@ pub fn Observer.watch_tick(edit self, edit stage: Stage) {
   longest_tick = F64(fastest) / 1000.0 + 2.0 * rounding
   reports = stage.tick()
   now = stage.planner.position()
-  expect distance(now, @position()) <= longest_tick
+  expect distance(now, @position) <= longest_tick
   expect stage.machine.workspace().contains(now)
   expect not @clamps.any((_, clamp) => clamp.contains(now))
 
-  tick = @trail.steps.size
+  tick = @trail.spots.size
   for report in reports {
     Promise { id, ideal, speed } = @promises.remove(0)
     if report is :canceled(_) {
-      expect report == :canceled(id) and stage.mode is :stopped and now == @position()
+      expect report == :canceled(id) and stage.mode is :stopped and now == @position
+      @unrounded = Trail(stage, float_error)  // The next move starts from the whole step.
     } else {
       expect report == :done(id, ideal.to) and distance(now, ideal.to) <= longest_tick
       expect not @promises.is_empty() or now == ideal.to
@@ -190,21 +207,28 @@ pub fn Observer.watch_tick(edit self, edit stage: Stage) {
   }
 
   // The planner's progress only says where on the ideal path to look.
-  if @promises.first() is some(promise) {
-    t = F64(stage.planner.progress) / F64(stage.planner.moves[0].path.length)
-    expect promise.ideal.spot(t).distance_to(Spot.at(now)) <= rounding
+  ideal_spot = if @promises.first() is some(promise) {
+    promise.ideal.spot(F64(stage.planner.progress) / F64(stage.planner.moves[0].path.length))
+  } else {
+    Spot.at(now)
   }
 
-  @trail.steps.push(now)
+  expect ideal_spot.distance_to(Spot.at(now)) <= rounding
+
+  @position = now
+  @trail.spots.push(Spot.at(now))
+  @unrounded.spots.push(ideal_spot)
   for window in windows {
-    has_corner = @last_corner is some(corner) and corner >= tick - 2 * window
+    has_corner = @has_corners and @last_corner is some(corner) and corner >= tick - 2 * window
     expect @trail.is_smooth(window, has_corner)
+    expect @unrounded.is_smooth(window, has_corner)
   }
 }
 
-// Ends any pause, and watches until every promise has been kept.
+// Ends any pause, and watches every promise be kept and the stage come to rest.
 pub fn Observer.watch_to_the_end(edit self, edit stage: Stage) {
   if stage.mode is :paused { stage.resume() }
   while not stage.is_at_rest() { @watch_tick(edit stage) }
   expect @promises.is_empty()
+  for _ in 0..settling_ticks { @watch_tick(edit stage) }
 }

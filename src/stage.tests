@@ -354,35 +354,38 @@ test "lines and arcs that join smoothly keep to the acceleration limit" (seed: u
   machine = each(machines.filter(machine => machine.travel.y >= 200_000))
   var rng = random.new(seed), east = 1, north = 0
   var stage = homed_at(at(machine.travel.x / 2, machine.travel.y / 2, machine.travel.z), machine)
+  var observer = Observer(stage, has_corners: false)
   for _ in 0..12 {
     Point { x, y, z } = stage.planner.destination()
     size = any_number(edit rng, 1, 4000)
     speed = any_number(edit rng, machine.max_speed / 20, machine.max_speed)
     (ahead_x, ahead_y) = (x + size * east, y + size * north)
     left = rng.below(3) - 1
-    if left == 0 {
-      stage.go(:line(at(ahead_x, ahead_y, z)), speed)
+    shape: Shape = if left == 0 {
+      :line(at(ahead_x, ahead_y, z))
     } else {
       (east, north) = (-left * north, left * east)
       end = at(ahead_x + size * east, ahead_y + size * north, z)
       center = at(x + size * east, y + size * north, z)
-      stage.go(turning(if left > 0 { :counterclockwise } else { :clockwise }, end, center), speed)
+      turning(if left > 0 { :counterclockwise } else { :clockwise }, end, center)
     }
+
+    observer.send(edit stage, Order { shape, speed })
   }
 
-  expect runs_dry_smoothly(edit stage)
+  expect observer.promises.size == 12
+  observer.watch_to_the_end(edit stage)
 }
 
 // Neither its top speed nor its allowance for a corner can hide a curve that's taken too fast.
-fn any_strict_machine(edit rng: random.Rng) -> Machine {
-  acceleration = any_number(edit rng, 20_000, 100_000_000)
+fn strict_machine(acceleration: Int) -> Machine {
   Machine { max_speed: 1_000_000, acceleration, corner_jump: acceleration.ceil_div(500) }
 }
 
 test "a curve keeps to the acceleration limit, however it's cut into lines and arcs" (seed: u32) {
   set_time_limit(120s)
   var rng = random.new(seed)
-  machine = any_strict_machine(edit rng)
+  machine = strict_machine(any_number(edit rng, 20_000, 100_000_000))
   center = at(150_000, 100_000, machine.travel.z)
   radius = F64(any_number(edit rng, 10_000, 60_000))
   sides = any_number(edit rng, each(5, 200), 600)
@@ -400,6 +403,27 @@ test "a curve keeps to the acceleration limit, however it's cut into lines and a
     shape: Shape = if is_line { :line(to) } else { bowed(observer.destination(), to, sweep) }
     observer.send(edit stage, Order { shape, speed: machine.max_speed })
     expect observer.destination() == to
+  }
+
+  observer.watch_to_the_end(edit stage)
+}
+
+// With no other move, there's no corner whose allowance could hide an excess.
+test "any arc keeps to the acceleration limit, wherever it's paused" (seed: u32) {
+  var rng = random.new(seed)
+  machine = strict_machine(any_number(edit rng, 10, each(1000, 100_000_000)))
+  center = at(400, 400, machine.travel.z)
+  radius = F64(any_number(edit rng, 1, each(8, 300)))
+  var stage = homed_at(step_toward(center, tau * rng.float(), radius), machine)
+  var observer = Observer(stage, has_corners: false)
+
+  below = Point { ..center, z: center.z - each(0, any_number(edit rng, 1, 5000)) }
+  to = step_toward(below, tau * rng.float(), radius + F64(each(-3..=3)))
+  shape = turning(arc.Turn.all[rng.below(2)], to, center)
+  observer.send(edit stage, Order { shape, speed: machine.max_speed })
+  while not observer.promises.is_empty() {
+    if rng.below(20) == 0 { stage.pause() } else { stage.resume() }
+    observer.watch_tick(edit stage)
   }
 
   observer.watch_to_the_end(edit stage)
@@ -463,7 +487,7 @@ fn run_random_session(machine: Machine, edit rng: random.Rng) {
       1 => stage.stop()
       2..=4 => stage.resume() catch _ {}
       5 => {
-        corner = observer.position().plus(any_offset(edit rng, machine)) else panic("it's near")
+        corner = observer.position.plus(any_offset(edit rng, machine)) else panic("it's near")
         opposite = corner.plus(any_offset(edit rng, machine)) else panic("it's near")
         stage.clamp("c{turn}", corner, opposite) catch _ { continue }
         observer.clamps["c{turn}"] = Region.spanning(corner, opposite)
