@@ -24,7 +24,7 @@
 - A crawl is the speed that one millisecond of braking can stop: 400 steps a second by default, and 80,000 at the highest acceleration. The stage may take any corner at a crawl.
 - A move that goes nowhere is accepted and reported in its turn, and the stage slows to a crawl for it.
 - When the stage carries speed into the next move, it passes through a move's last step between two milliseconds, so a poll may never show that step.
-- An arc's two radii may differ by up to 3 steps, and neither may be 0. Two different ends on one spoke from the center are refused, since they could mean no turn or a whole one.
+- An arc's two radii may differ by up to 3 steps, and neither may be 0. That lowers the speed that its curve allows, by under 1% on an arc of 300 steps or more, and by a quarter at most. Two different ends on one spoke from the center are refused, since they could mean no turn or a whole one.
 - Homing runs at half of `--max-speed`, and is checked against the clamps from where the simulated table really is. A stage whose homing is canceled isn't homed, even if it was before.
 - Moves can be queued during a pause. They carry on if the caller who sent them disconnects.
 - A move that ends while the stage is braking for a stop is reported as done.

@@ -3,7 +3,7 @@
 // Floating point only proposes the corners of an arc's chords. Its ends, and the checks against the
 // travel and the clamps, are exact.
 import math { tau }
-import ./course { Course, Heading }
+import ./course { Course, Heading, Slant }
 import ./path { Path }
 import ./segment { Vertex }
 import ./space { Coordinate, Point }
@@ -38,6 +38,7 @@ pub fn Arc.course_from(self, from: Point) -> Course fails ArcError {
     entry: spiral.heading(0.0),
     exit: spiral.heading(1.0),
     bend_radius: spiral.length().powi(2) / spiral.bend(),
+    slant: spiral.slant(),
   }
 }
 
@@ -85,6 +86,12 @@ fn Spiral.length(self) -> F64 { (@widest() * @sweep).hypot(@growth).hypot(@rise)
 
 // The greatest size of the position's second derivative by `t`.
 fn Spiral.bend(self) -> F64 { (@widest() * @sweep * @sweep).hypot(2.0 * @growth * @sweep) }
+
+// The cosine of the angle between the first and second derivatives, at the wider end. It's 1/3 at
+// most.
+fn Spiral.slant(self) -> Slant {
+  @growth.abs() * @widest() * @sweep * @sweep / (@length() * @bend())
+}
 
 fn Spiral.polar(self, t: F64) -> (F64, F64) { (@radius + @growth * t, @angle + @sweep * t) }
 

@@ -69,7 +69,7 @@ test "an arc whose radii differ spreads that along its length, and bends more fo
   spiral = around_origin(:counterclockwise, at(100, 0, 0), at(0, 103, 0))
   expect halfway(spiral) == at(72, 72, 0)  // 101.5 / √2
 
-  // At its wide end, its velocity is (2π, 3) and its acceleration is (3π, π²).
+  // At its wide end, its velocity is (2π, 3) and its acceleration is (3π, -π²).
   tight = around_origin(:counterclockwise, at(1, 0, 0), at(0, 4, 0))
-  expect tight.bend_radius.is_near(3.552, 0.001)
+  expect tight.bend_radius.is_near(3.552, 0.001) and tight.slant.is_near(0.312, 0.001)
 }

@@ -10,11 +10,15 @@ pub fn Heading.change_to(self, next: Heading) -> F64 {
   (next.x - @x).hypot(next.y - @y).hypot(next.z - @z)
 }
 
+// The share of a bend's acceleration that acts along the path. It's 0 on a circle or a helix.
+pub type Slant = F64 where 0.0 <= it <= 1.0
+
 pub data Course {
   path: Frozen<Path>,
   entry: Heading,
   exit: Heading,
   bend_radius: F64,  // in steps, where the path is tightest
+  slant: Slant = 0.0,
 }
 
 pub fn line(from: Point, to: Point) -> Course {

@@ -87,7 +87,9 @@ pub fn Machine.top_speed(self, course: Course, requested: StepsPerSecond) -> Spe
   claim result <= requested * step_per_second
   claim every speed in 0..=result { @can_follow(course, speed) }
 
-  slower_of(requested, @curve_speed(course.bend_radius))
+  // A slanting bend isn't at right angles to a change of speed, so it has to leave more room for
+  // one.
+  slower_of(requested, @curve_speed(course.bend_radius) / (1.0 + course.slant))
 }
 
 pub fn Machine.corner_speed(self, before: Course, after: Course) -> Speed {
