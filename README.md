@@ -95,22 +95,24 @@ These hold on every machine that the options allow, for the commands as they wer
 - **Shapes.** On a line or a jog, each axis is always within half a step of the straight way. An arc
   follows the chords that were worked out for that order. That they lie on its circle is only tested.
 - **Clamps.** The stage is never in a clamp or outside its travel, and neither is any part of a queued
-  path. A clamp stays until it's removed by name.
+  path. A clamp stays until it's removed by name, and is then gone. That a clamp that's out of the way
+  is accepted is only tested.
 - **Refusals.** A refused move changes nothing. A line, jog or arc is refused unless the stage is homed
-  and not stopped, the queue has room, and its speed and `from` are right. A `line` is then accepted
-  if the box between its ends is inside the travel and clear of clamps. That other safe moves are
-  accepted is only tested.
+  and not stopped, the queue has room, and its speed and `from` are right. A line or a jog is then
+  accepted if the box between its ends is inside the travel and clear of clamps. That other safe moves
+  are accepted, including `home`, is only tested.
 - **Homing.** The stage starts unhomed, and only comes to count as homed when it's on the home step
-  with nothing queued. Homing goes straight up before it goes sideways.
+  with nothing queued. Homing goes straight up before it goes sideways, and is refused during a stop.
 - **Stopping in time.** The stage can always stop by the end of its queue. Its speed along the path
   keeps to the acceleration limit in every millisecond, including in a pause or a stop.
-- **Speed.** It's never faster along a path than the move asked for, and a line's path is no shorter than
-  the distance between its ends. An arc's length is only tested.
+- **Speed.** It's never faster along a path than the move asked for, or than `--max-speed`, even when
+  homing. A line's path is no shorter than the distance between its ends. An arc's length is only tested.
 - **Corners and curves.** Each corner between queued moves changes the velocity by no more than
   `--corner-jump`, even at a crawl. Turning on an arc takes no more than 3/5 of `--acceleration`. Both
   go by the headings and the radius that were worked out for those moves, and those are only tested.
 - **Pauses.** A pause brakes, skips none of the path and drops no move. A pause or a stop lasts until
-  `resume`, and a stop cancels the queue where the stage comes to rest. Otherwise it never stalls.
+  `resume`, which always ends it once the stage is at rest. A stop cancels the queue where the stage
+  comes to rest. Otherwise it never stalls.
 - **Reports.** Each move that leaves the queue is recorded once, in the order of the ids. It's `done`,
   with its own step, only when all of its path has been traveled, and `canceled` only when a stop has
   brought the stage to rest. Looking a report up, and sending it, are only tested.

@@ -60,6 +60,7 @@ pub type Stage {
   claim is_free(@planner.origin, @machine, @clamps)
   claim every move in @planner.moves { is_safe(move.path, @machine, @clamps) }
   claim suits_motors(@planner.moves, @machine)
+  claim every move in @planner.moves { move.top_speed <= @machine.max_speed * 1000 }
   claim if @planner.moves.last() is some(move) {
     @last_course is some(course) and identical(course, move.course)
   }
@@ -144,6 +145,7 @@ pub fn Stage.new(machine: Machine, position: Point) -> Stage {
 // Lifts Z to the top, and then travels to the X and Y switches. Returns the move's id.
 pub fn Stage.home(edit self) -> Int fails Refusal {
   claim if fails { identical(self, old self) } else { @clamps == old @clamps }
+  claim if old @mode is :stopped { fails }
   claim if succeeds {
     @homing is :homing and @planner.destination() == @machine.home()
   }
@@ -190,8 +192,11 @@ pub fn Stage.queue(edit self, order: Order) -> Int fails Refusal {
   }
 
   // A stage that refused everything would keep its other claims.
-  claim if (old self).is_ready_for(order) and order.shape is :line(to) {
-    succeeds or not is_free_between(old @planner.destination(), to, @machine, @clamps)
+  claim if fails and (old self).is_ready_for(order) and order.shape is not :arc(_) {
+    every to: Point {
+      not order.shape.leads(old @planner.destination(), to)
+        or not is_free_between(old @planner.destination(), to, @machine, @clamps)
+    }
   }
 
   if @mode is :stopped { fail :stopped }
@@ -240,7 +245,10 @@ spec fn Shape.is_followed_by(self, route: Course, start: Point) -> Bool {
 }
 
 fn Shape.course_from(self, start: Point) -> Course fails Refusal {
-  claim if self is :line(_) { succeeds and result.path.is_one_segment() }
+  claim every to: Point {
+    if self is not :arc(_) and @leads(start, to) { succeeds and result.path.is_one_segment() }
+  }
+
   claim if succeeds { @is_followed_by(result, start) }
   claim if succeeds {
     result.path.start() == start and @leads(start, result.path.end())
@@ -274,6 +282,7 @@ fn Stage.push(edit self, take route: Course, speed: StepsPerSecond, has_id: Bool
   proved require @homing is not :homing
     and route.path.start() == @planner.destination()
     and is_safe(route.path, @machine, @clamps)
+    and speed <= @machine.max_speed
 
   proof if @last_course is some(before) {
     machine.any_corner_allows_a_crawl(@machine, before, route)
@@ -311,6 +320,7 @@ pub fn Stage.add_clamp(edit self, take clamp: Clamp) fails Refusal {
 
 pub fn Stage.remove_clamp(edit self, name: Str) fails Refusal {
   claim every clamp in old @clamps { clamp.name == name or @clamps.has(clamp) }
+  claim every clamp in @clamps { clamp.name != name }
 
   if not @clamps.any(clamp => clamp.name == name) { fail :no_such_clamp }
   @clamps.retain(clamp => clamp.name != name)
@@ -334,7 +344,7 @@ pub fn Stage.stop(edit self) {
 // A stop can't be taken back, so this is refused until it has canceled the queue.
 pub fn Stage.resume(edit self) fails Refusal {
   claim identical(@planner, old @planner)
-  claim if old @mode is :paused { @mode is :running }
+  claim if old @mode is :paused or (old self).is_at_rest() { succeeds and @mode is :running }
   claim if old @mode is :stopped and @mode is not :stopped { @planner.moves.is_empty() }
 
   if @mode is :stopped and not @is_at_rest() { fail :busy }
@@ -349,6 +359,7 @@ pub fn Stage.is_at_rest(self) -> Bool {
 // Runs the stage for a millisecond, and reports the moves that ended in it.
 pub fn Stage.tick(edit self) -> List<Report> {
   claim (@planner.speed - old @planner.speed).abs() <= @machine.acceleration
+  claim @planner.speed <= @machine.max_speed * 1000
   claim @planner.speed == 0 or kept_to_limits(old @planner.moves, @planner, @machine)
   claim if @mode is not :running { @planner.speed == 0 or @planner.speed < old @planner.speed }
   claim if old @mode is :running and old @planner.moves.size > 0 { @planner.speed > 0 }
