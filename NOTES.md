@@ -16,7 +16,7 @@
 7. No move is accepted until the stage has been homed.
 
 ## Other rules that a user would notice
-- The tool is a point, so a clamp's box has to include any allowance for the tool's size. A path that comes within half a step of the box crosses it.
+- The tool is a point, so a clamp's box has to include any allowance for the tool's size. A path that comes within half a step of the box crosses it, give or take a sixth of a step for an arc.
 - A new clamp is checked against the whole of the move that's under way, including the part that's done.
 - A clamp's name is up to 64 ASCII letters, digits, `-` and `_`. Its box may reach outside the travel.
 - Speeding up and braking use 4/5 of `--acceleration`, even on a line, and turning uses 3/5. A tight arc, or a curve made of short moves, runs slower than was asked for. An arc and the corners at its ends share that 3/5. An arc that would turn a long way in one millisecond is slowed further, so that it never covers its diameter in that time.

@@ -144,7 +144,8 @@ test "a watcher is told as each move ends, though nobody polls" with scenarios {
 test "each watcher gets every report of a burst, in order" with scenarios {
   with_homed_server(() => {
     for name in ["a", "b"] { expect ask(name, "watch") == "ok" }
-    _ = ask("job", "pause\n{"jog 1,0,0 1\n".repeat(1000)}stop")
+    replies = ask("job", "pause\n{"jog 1,0,0 1\n".repeat(1001)}stop")
+    expect replies.ends_with("ok 1001\nerror queue-full\nok")
     reports = List.filled_by(1000, i => "canceled {i + 2}\n").join("")
     for name in ["a", "b"] { expect receive(name) == reports }
   })
@@ -175,6 +176,16 @@ test "a watcher that's behind loses nothing by asking to watch again" with scena
     cancel_many_moves(10_000)
     reports = List.filled_by(10_000, i => "canceled {i + 2}\n").join("")
     expect write_bytes("watcher", "watch\n", 1s).bytes().replace("ok\n", "") == reports
+  })
+}
+
+// The move ends just before one of these, and before the server has noticed that by itself.
+test "a watcher loses nothing by asking to watch again as a move ends" with scenarios {
+  delay = 1ms * each(400..410)
+  with_homed_server(() => {
+    expect ask("a", "watch\njog 500,0,0 1000") == "ok\nok 2"
+    wait(delay)
+    expect ask("a", "watch").lines().sorted() == ["done 2 500,0,50000", "ok"]
   })
 }
 

@@ -116,6 +116,15 @@ fn Ideal.spot(self, t: F64) -> Spot {
   }
 }
 
+// The step that a move passes over when `t` of it is done, or none if it's between steps there.
+pub fn step_passed_over(from: Point, order: Order, t: F64) -> Point? {
+  spot = Ideal(from, order).spot(t)
+  [x, y, z] =
+    [spot.x, spot.y, spot.z].filter_map(place => place.round().to_int()) else panic("it's finite")
+  step = Point { x, y, z }
+  if spot.gap_to(Region.spanning(step, step)) <= 1.0 / 3.0 { step } else { none }
+}
+
 const samples = 200
 
 fn Ideal.spots(self) -> List<Spot> {

@@ -2,7 +2,7 @@ import math { tau }
 import random
 import ./fixtures { at, NearPoint }
 import ./machine { standard }
-import ./observer { Observer, runs_dry_smoothly }
+import ./observer { Observer, runs_dry_smoothly, step_passed_over }
 
 fn Stage.run(edit self) -> List<Report> {
   var reports = List<Report>()
@@ -54,7 +54,16 @@ test "homing waits out a pause, and runs at half of the top speed" {
 test "a move has to keep to the machine's travel and speed" {
   var stage = homed_at(at(5, 5, 5))
   expect stage.go(
-    :line(each(at(-1, 0, 0), at(0, 200_001, 0), at(0, 0, 50_001)))
+    :line(
+      each(
+        at(-1, 0, 0),
+        at(0, -1, 0),
+        at(0, 0, -1),
+        at(300_001, 0, 0),
+        at(0, 200_001, 0),
+        at(0, 0, 50_001),
+      )
+    )
   ) fails :out_of_travel
   expect stage.go(:jog(at(space.max_coordinate, 0, 0))) fails :out_of_travel
   expect stage.go(:line(at(0, 0, 0)), each(0, -1, 100_001, Int.max_value())) fails :bad_speed
@@ -426,6 +435,35 @@ test "any arc keeps to the acceleration limit, wherever it's paused" (seed: u32)
     observer.watch_tick(edit stage)
   }
 
+  observer.watch_to_the_end(edit stage)
+}
+
+// The proofs are about an arc's chords, which could pass beside a clamp that the arc goes through.
+test "an arc is refused if its true curve crosses even the smallest clamp" (seed: u32) {
+  var rng = random.new(seed)
+  center = at(1_000_000, 1_000_000, 1_000_000)
+  radius = F64(any_number(edit rng, 3, 990_000))
+  (angle, sweep) = (tau * rng.float(), 1.0 + 4.0 * rng.float())
+  from = step_toward(center, angle, radius)
+  above = Point { ..center, z: center.z + each(0, any_number(edit rng, 1, 990_000)) }
+  to = step_toward(above, angle + sweep, radius + F64(each(-1..=1)))
+  order = Order { shape: turning(each(arc.Turn.all), to, center), speed: 1 }
+
+  var stage = homed_at(from, swiftest)
+  for _ in 0..100 {
+    pin = step_passed_over(from, order, rng.float()) else continue
+    if pin == from { continue }
+    stage.clamp("pin", pin, pin)
+    expect stage.queue(order) fails :crosses_clamp("pin")
+    stage.remove_clamp("pin")
+  }
+}
+
+test "an arc around any center is followed, or fairly refused" (center: Point, end: NearPoint) {
+  var stage = homed_at(at(6, 6, widest.z - 6), swiftest)
+  var observer = Observer(stage, has_corners: false)
+  shape = turning(each(arc.Turn.all), at(end.x, end.y, widest.z - end.z), center)
+  observer.send(edit stage, Order { shape, speed: swiftest.max_speed })
   observer.watch_to_the_end(edit stage)
 }
 
