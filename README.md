@@ -124,8 +124,11 @@ this rules out a panic.
 
 - Tested from outside, on the default machine, four extreme ones and random ones: the
   stage stays within about a step of the shape that was ordered, and takes no less time than its speed
-  calls for. Turning and changing speed together keep to the acceleration limit, as far as whole steps
-  can show. Each refusal has a cause.
+  calls for. Each refusal has a cause.
+- Tested, in whole steps and before rounding: turning and changing speed together keep to the
+  acceleration limit, and a run of corners adds no more than one `--corner-jump` to it. The proofs
+  take each corner and each arc alone.
+- Tested: an arc is refused if its true curve crosses a clamp, even a clamp of one step.
 - Tested: that looking ahead wastes no time, and that corners and curves are no slower than they need
   to be.
 - Tested: the protocol and each of its errors, watchers, keeping time with the clock, and callers who
