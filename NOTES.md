@@ -1,12 +1,8 @@
 # Notes
 
 ## Open questions about the spec
-- **Is a corner within the acceleration limit?** No stage can pass exactly through a corner at speed with a finite acceleration, and the spec asks for both the speed and the exact step. So a corner may change the velocity at once, by no more than `--corner-jump`, as a stepper motor allows. The acceleration limit covers everything else. By default a right angle changes the velocity by 3,500 steps a second at once, which is 7 milliseconds' worth of the limit. The alternatives are to stop at every corner, or to round it off and miss its step.
-- **How large is a step?** Callers work in whole steps, and a step is the same length on all three axes. The defaults suit steps of one micrometer.
-- **Who may drive the stage?** The spec has no sign-in, so anyone who can reach the port may.
-- **Should clamps outlive a restart?** Nothing is saved. A restarted stage isn't homed and has no clamps, so it accepts a path through a clamp that's still on the table. Its ids begin at 1 again, so an old id may name a new move. The alternative is to save them in a file.
-- **Should a shutdown brake first?** The server exits at once, even at full speed, and watchers get no report for the moves that were left. The alternative is to act as `stop` does, and exit once the stage is at rest, which can take minutes at a low acceleration.
-- **May a clamp go where a move has already been?** A new clamp is checked against the whole of the move that's under way, including the part that's done, so it's refused behind a paused tool. The alternative is to check only what's left.
+- **May a job put an arc's center beyond ±10,000,000?** The job's origin can carry a stored center past that. Sent singly, such an arc would be a usage error, which isn't among the verdicts of `check` and `run`. They refuse it as `out-of-travel`. The alternative is to accept it if the curve itself is inside the travel.
+- **May other commands wait for a slow `run` or `clamp`?** Only `pause`, `stop` and `status` have a time limit. Moves, `home`, `run`, `clamp`, `unclamp` and `forget` wait their turn, since each could spoil the check. A connection is answered in order, so a `stop` that's sent behind one of those waits too. The alternative is to let them in and check again, which a busy caller could keep up forever.
 
 ## Rules that must always hold
 1. A finished move lands on exactly the step that I asked for, however many came before it.
@@ -16,10 +12,21 @@
 5. A pause loses nothing: the stage stays on its path, and finishes the same moves when I resume.
 6. Every move that was accepted is reported once, in order.
 7. No move is accepted until the stage has been homed.
+8. A job is accepted whole or not at all. If it's accepted, all of it is inside the travel and clear of every clamp, whatever other callers did during the check.
+9. Wherever I run a job, each move lands on exactly its stored step plus the job's origin, and is reported once, in order.
+10. The rules on speed, corners, pauses and room to stop hold for a job of any length.
+11. While a job is being checked, or a new clamp is being checked against one, other callers' `pause`, `stop` and `status` are answered within 200 ms.
+12. The largest job, stored and running, fits in 500 MB.
 
 ## Other rules that a user would notice
+- A corner may change the velocity at once, by no more than `--corner-jump`. The acceleration limit covers everything else. By default a right angle changes it by 3,500 steps a second.
+- A step is the same length on all three axes. The defaults suit steps of one micrometer.
+- There's no sign-in, so anyone who can reach the port may drive the stage.
+- Nothing outlives a restart. A restarted stage isn't homed, has no clamps and no jobs, and its ids begin at 1 again.
+- A shutdown ends the simulated stage at once, even at full speed, with no more reports.
+- A new clamp is checked against the whole of the move that's under way, including the part that's done, so it's refused behind a paused tool.
 - The tool is a point, so a clamp's box has to include any allowance for the tool's size. A path that comes within half a step of the box crosses it, give or take a sixth of a step for an arc.
-- A clamp's name is up to 64 ASCII letters, digits, `-` and `_`. Its box may reach outside the travel.
+- A clamp's or a job's name is up to 64 ASCII letters, digits, `-` and `_`. A job and a clamp may have the same name. A clamp's box may reach outside the travel.
 - Speeding up and braking use 4/5 of `--acceleration`, even on a line, and turning uses 3/5. A tight arc, or a curve made of short moves, runs slower than was asked for. An arc and the corners at its ends share that 3/5. An arc that would turn a long way in one millisecond is slowed further, so that it never covers its diameter in that time.
 - `--acceleration` can be at most 500 times `--corner-jump`, and an axis at most 2,000,000 steps long.
 - A crawl is the speed that one millisecond of braking can stop: 400 steps a second by default, and 80,000 at the highest acceleration. The stage may take any corner at a crawl.
@@ -27,8 +34,11 @@
 - When the stage carries speed into the next move, it passes through a move's last step between two milliseconds, so a poll may never show that step.
 - An arc's two radii may differ by up to 3 steps, and neither may be 0. That lowers the speed that its curve allows, by under 1% on an arc of 300 steps or more, and by a quarter at most. Two different ends on one spoke from the center are refused, since they could mean no turn or a whole one.
 - Homing runs at half of `--max-speed`, and is checked against the clamps from where the simulated table really is. A stage whose homing is canceled isn't homed, even if it was before.
+- `check` goes by the job and the clamps as they were when it began. A `run` that's overtaken by a stop is refused as `stopped`, or is checked again from where the stage came to rest if it has been resumed by then.
+- A job's arc that ends within ±10,000,000 is stored however far it bulges. `check` and `run` refuse it.
 - Moves can be queued during a pause. They carry on if the caller who sent them disconnects.
 - A move that ends while the stage is braking for a stop is reported as done.
 - A coordinate beyond ±10,000,000 is a usage error. A line can have 1,024 bytes, and a blank one gets no reply.
 - A caller that's silent for 10 minutes is disconnected, unless it's watching. So is one that's silent for a minute partway through a line.
 - A watcher that closes its sending side is disconnected, and gets no more reports.
+- A watcher gets no reports while it waits for a reply of its own, such as to a slow `check`. They follow the reply.
