@@ -3,10 +3,10 @@
 // Floating point only proposes the corners of an arc's chords. Its ends, and the checks against the
 // travel and the clamps, are exact.
 import math { tau }
-import ./course { Course, Heading, Slant }
-import ./path { Path }
-import ./segment { Vertex }
+import ./course { Course }
+import ./path { Chain, Path }
 import ./space { Coordinate, Point }
+import ./spiral { Spiral }
 
 // Rounding an arc's ends and its center to whole steps can make its radii differ by 2√2 steps.
 const max_radius_mismatch = 3.0
@@ -28,29 +28,15 @@ pub fn Arc.course_from(self, from: Point) -> Course fails ArcError {
   spiral = @spiral_from(from)
   chords = (spiral.bend() / (8.0 * chord_tolerance)).sqrt().ceil().to_int()
     else panic("an arc's bend is finite")
-  var middle = List<Vertex>()
-  for chord in 1..chords {
-    middle.push(spiral.vertex(F64(chord) / F64(chords)) else fail :too_large)
-  }
+  chain = Chain { from, to: @to, spiral, segment_count: chords }
 
   Course {
-    path: Frozen.of(Path(from, middle, @to, spiral.length())),
+    path: Frozen.of(Path.along(chain, spiral.length()) else fail :too_large),
     entry: spiral.heading(0.0),
     exit: spiral.heading(1.0),
     bend_radius: spiral.length().powi(2) / spiral.bend(),
     slant: spiral.slant(),
   }
-}
-
-// An arc whose angle, radius and height each change evenly as `t` goes from 0 to 1. That spreads
-// any mismatch of its radii along its whole length.
-data Spiral {
-  center: Point,  // level with the start
-  angle: F64,
-  sweep: F64,
-  radius: F64,
-  growth: F64,
-  rise: F64,
 }
 
 fn Arc.spiral_from(self, from: Point) -> Spiral fails ArcError {
@@ -76,39 +62,5 @@ fn Arc.spiral_from(self, from: Point) -> Spiral fails ArcError {
     radius,
     growth,
     rise: F64(@to.z - from.z),
-  }
-}
-
-fn Spiral.widest(self) -> F64 { max(@radius, @radius + @growth) }
-
-// It's measured at the wider end, so that the stage is nowhere faster than planned.
-fn Spiral.length(self) -> F64 { (@widest() * @sweep).hypot(@growth).hypot(@rise) }
-
-// The greatest size of the position's second derivative by `t`.
-fn Spiral.bend(self) -> F64 { (@widest() * @sweep * @sweep).hypot(2.0 * @growth * @sweep) }
-
-// The cosine of the angle between the first and second derivatives, at the wider end. It's 1/3 at
-// most.
-fn Spiral.slant(self) -> Slant {
-  @growth.abs() * @widest() * @sweep * @sweep / (@length() * @bend())
-}
-
-fn Spiral.polar(self, t: F64) -> (F64, F64) { (@radius + @growth * t, @angle + @sweep * t) }
-
-fn Spiral.vertex(self, t: F64) -> Vertex? {
-  (radius, angle) = @polar(t)
-  Vertex.nearest(
-    F64(@center.x) + radius * angle.cos(),
-    F64(@center.y) + radius * angle.sin(),
-    F64(@center.z) + @rise * t,
-  )
-}
-
-fn Spiral.heading(self, t: F64) -> Heading {
-  (radius, angle) = @polar(t)
-  Heading {
-    x: (@growth * angle.cos() - radius * @sweep * angle.sin()) / @length(),
-    y: (@growth * angle.sin() + radius * @sweep * angle.cos()) / @length(),
-    z: @rise / @length(),
   }
 }

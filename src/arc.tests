@@ -1,4 +1,5 @@
 import math { pi }
+import ./course { Heading }
 import ./fixtures { at }
 
 fn around_origin(turn: Turn, from: Point, to: Point) -> Course {

@@ -1,26 +1,78 @@
 // The way that one move takes: a chain of segments that each cover an equal share of its length.
 // The stage follows the same segments that are checked against the clamps.
-import ./segment { Fraction, Segment, Vertex }
+import ./segment { Bounds, Fraction, Segment, Vertex }
 import ./space { Point, Region }
+import ./spiral { Spiral }
 
 // Distances along a path are in millionths of a step.
 pub const units_per_step = 1_000_000
 const max_length = 1_000_000_000 * units_per_step
 
 pub type Length = Int where 1 <= it <= max_length
-pub type Path { vertices: List<Vertex>, pub readonly length: Length } where vertices.size >= 2
 
-// Returns a path that's `steps` long. Only its middle comes from floating-point arithmetic.
-pub fn Path.new(from: Point, middle: [Vertex], to: Point, steps: F64) -> Path {
-  claim result.start() == from and result.end() == to
-  claim result.vertices == [Vertex.at(from)] + middle + [Vertex.at(to)]
-  claim if 0.0 <= steps <= 1e9 { steps <= 1.000001 * result.steps() }
+// The segments from one step to another. A large arc has thousands, and a job can queue 50,000
+// arcs, so each vertex is worked out when it's needed. Only an arc has any between its ends.
+pub data Chain { from: Point, to: Point, spiral: Spiral? = none, segment_count: Size = 1 }
+  where segment_count >= 1
+
+// Returns none if it's off the grid. Only the middle comes from floating-point arithmetic.
+fn Chain.vertex(self, index: Int) -> Vertex? {
+  if index == 0 { return Vertex.at(@from) }
+  if index == @segment_count { return Vertex.at(@to) }
+  (try @spiral).vertex(F64(index) / F64(@segment_count))
+}
+
+// A path keeps the bounds of each stretch of this many segments, so that a check only has to work
+// out the stretches that come near a clamp.
+const segments_per_stretch = 128
+
+fn Chain.stretch_count(self) -> Int { @segment_count.ceil_div(segments_per_stretch) }
+
+// The indexes of the stretch's first and last vertices.
+fn Chain.ends_of(self, stretch: Int) -> (Int, Int) {
+  (stretch * segments_per_stretch, min((stretch + 1) * segments_per_stretch, @segment_count))
+}
+
+fn Chain.bounds_of(self, stretch: Int) -> Bounds? {
+  require 0 <= stretch < @stretch_count()
+  claim if result is some(bounds) { @is_bounded_by(bounds, stretch) }
+  claim if @segment_count == 1 {
+    result == Bounds.at(Vertex.at(@from)).including(Vertex.at(@to))
+  }
+
+  (first, last) = @ends_of(stretch)
+  var bounds = Bounds.at(try @vertex(first))
+  for index in first + 1..last + 1 { bounds = bounds.including(try @vertex(index)) }
+  bounds
+}
+
+spec fn Chain.is_bounded_by(self, bounds: Bounds, stretch: Int) -> Bool {
+  every index in 0..=@segment_count {
+    if stretch * segments_per_stretch <= index <= (stretch + 1) * segments_per_stretch {
+      @vertex(index) is some(vertex) and bounds.holds(vertex)
+    }
+  }
+}
+
+pub type Path { chain: Chain, stretches: List<Bounds>, pub readonly length: Length }
+  claim @stretches.size == @chain.stretch_count()
+  claim every stretch, bounds in @stretches { @chain.is_bounded_by(bounds, stretch) }
+
+// Returns a path that's `steps` long, or none if the chain goes off the grid.
+pub fn Path.along(chain: Chain, steps: F64) -> Path? {
+  claim if result is some(path) { identical(path.chain, chain) }
+  claim if chain.segment_count == 1 { result is some(path) and path.is_one_segment() }
+  claim if result is some(path) and 0.0 <= steps <= 1e9 { steps <= 1.000001 * path.steps() }
 
   units = (steps * F64(units_per_step)).ceil().to_int(0, max_length)
     else panic("no path between two points is that long")
 
+  var stretches = List<Bounds>()
+  stretches.reserve(chain.stretch_count())
+  for stretch in 0..chain.stretch_count() { stretches.push(try chain.bounds_of(stretch)) }
+
   // Even a move that goes nowhere has a length, so that it takes its turn in the queue.
-  Path { vertices: [Vertex.at(from)] + middle + [Vertex.at(to)], length: max(units, 1) }
+  Path { chain, stretches, length: max(units, 1) }
 }
 
 pub fn line(from: Point, to: Point) -> Path {
@@ -29,21 +81,28 @@ pub fn line(from: Point, to: Point) -> Path {
   claim result.spans_its_ends()
 
   (x, y, z) = (F64(to.x - from.x), F64(to.y - from.y), F64(to.z - from.z))
-  straight = Path(from, [], to, (x * x + y * y + z * z).sqrt())
+  straight = Path.along(Chain { from, to }, (x * x + y * y + z * z).sqrt())
+    else panic("every step is on the grid")
   proof one_segment_is_straight(straight, from, to)
   straight
 }
 
 pub fn Path.steps(self) -> F64 { F64(@length) / F64(units_per_step) }
-pub fn Path.start(self) -> Point { @vertices[0].step() }
-pub fn Path.end(self) -> Point { @vertices[@vertices.size - 1].step() }
+pub fn Path.start(self) -> Point { @chain.from }
+pub fn Path.end(self) -> Point { @chain.to }
 
-fn Path.segment_count(self) -> Int { @vertices.size - 1 }
+fn Path.segment_count(self) -> Int { @chain.segment_count }
+
+fn Path.vertex(self, index: Int) -> Vertex {
+  require 0 <= index <= @segment_count()
+
+  @chain.vertex(index) else panic("a path is only made from a chain that's on the grid")
+}
 
 fn Path.segment(self, index: Int) -> Segment {
   require 0 <= index < @segment_count()
 
-  Segment { from: @vertices[index], to: @vertices[index + 1] }
+  Segment { from: @vertex(index), to: @vertex(index + 1) }
 }
 
 // Returns the segment that `distance` falls in, and how far along it.
@@ -76,7 +135,8 @@ pub fn Path.step_at(self, distance: Int) -> Point {
 }
 
 pub spec fn Path.is_one_segment(self) -> Bool {
-  @vertices == [Vertex.at(@start()), Vertex.at(@end())]
+  @segment_count() == 1
+    and @stretches == [Bounds.at(Vertex.at(@start())).including(Vertex.at(@end()))]
 }
 
 // All the way, the stage is on the step that's nearest to an even journey between the ends.
@@ -106,8 +166,8 @@ pub fn Path.touches(self, region: Region) -> Bool {
   claim result or @never_enters(region)
   claim if @is_one_segment() and region.is_clear_of_box(@start(), @end()) { not result }
 
-  for index in 0..@segment_count() {
-    if @segment(index).touches(region) { return true }
+  for stretch, bounds in @stretches {
+    if bounds.is_near(region) and @stretch_touches(stretch, region) { return true }
   }
 
   prove every distance in 0..=@length { not region.contains(@step_at(distance)) } by {
@@ -120,15 +180,29 @@ pub fn Path.touches(self, region: Region) -> Bool {
   false
 }
 
+fn Path.stretch_touches(self, stretch: Int, region: Region) -> Bool {
+  require 0 <= stretch < @chain.stretch_count()
+
+  (first, last) = @chain.ends_of(stretch)
+  var from = @vertex(first)
+  for index in first..last {
+    to = @vertex(index + 1)
+    if (Segment { from, to }).touches(region) { return true }
+    from = to
+  }
+
+  false
+}
+
 pub fn Path.is_inside(self, region: Region) -> Bool {
   claim if result { @never_leaves(region) }
   claim if @is_one_segment() and region.contains(@start()) and region.contains(@end()) { result }
 
-  @vertices.all(vertex => region.contains(vertex.step()))
+  @stretches.all(bounds => bounds.is_inside(region))
 }
 
 proof fn one_segment_is_straight(path: Path, from: Point, to: Point) {
-  require path.vertices == [Vertex.at(from), Vertex.at(to)]
+  require path.segment_count() == 1 and path.start() == from and path.end() == to
   claim path.is_straight()
 
   prove every distance in 0..=path.length {

@@ -124,6 +124,37 @@ pub fn Segment.touches(self, region: Region) -> Bool {
     and y.meets(z)
 }
 
+// A box around some vertices, and so around the segments between them.
+pub data Bounds { low: Vertex, high: Vertex }
+
+pub fn Bounds.at(vertex: Vertex) -> Bounds { Bounds { low: vertex, high: vertex } }
+
+pub fn Bounds.including(self, vertex: Vertex) -> Bounds {
+  Bounds {
+    low: Vertex { x: min(@low.x, vertex.x), y: min(@low.y, vertex.y), z: min(@low.z, vertex.z) },
+    high: Vertex {
+      x: max(@high.x, vertex.x),
+      y: max(@high.y, vertex.y),
+      z: max(@high.z, vertex.z),
+    },
+  }
+}
+
+pub spec fn Bounds.holds(self, vertex: Vertex) -> Bool {
+  @low.x <= vertex.x <= @high.x and @low.y <= vertex.y <= @high.y and @low.z <= vertex.z <= @high.z
+}
+
+pub fn Bounds.is_inside(self, region: Region) -> Bool {
+  region.contains(@low.step()) and region.contains(@high.step())
+}
+
+// If this is false, no segment in the box touches the region.
+pub fn Bounds.is_near(self, region: Region) -> Bool {
+  overlap(@low.x, @high.x, region.low.x, region.high.x).is_on_segment()
+    and overlap(@low.y, @high.y, region.low.y, region.high.y).is_on_segment()
+    and overlap(@low.z, @high.z, region.low.z, region.high.z).is_on_segment()
+}
+
 // `touches` misses no step that the stage could be on.
 pub proof fn touches_if_entered(segment: Segment, region: Region, fraction: Fraction) {
   require region.contains(segment.step_at(fraction))

@@ -114,7 +114,7 @@ spec fn is_safe(path: Path, machine: Machine, clamps: [Clamp]) -> Bool {
 // before it.
 spec fn suits_motors(moves: [Move], machine: Machine) -> Bool {
   every i, move in moves {
-    move.path == move.course.path
+    identical(move.path, move.course.path)
       and every speed in 0..=move.top_speed { machine.can_follow(move.course, speed) }
       and (i == 0 or every speed in 0..=max(move.corner_speed, machine.acceleration) {
         machine.can_turn(moves[i - 1].course, move.course, speed)
