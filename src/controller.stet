@@ -11,8 +11,7 @@ pub const move_ended = tasks.Notify.new()
 
 pub shared port Shared = SharedState<Controller>
 
-// Each change copies the stage. That takes about 10 microseconds with a full queue, since its paths
-// are frozen.
+// Each change copies the stage, which is quick since its queue is frozen.
 pub type Controller {
   pub readonly stage: Stage,
   pub readonly history: History = History(),

@@ -17,22 +17,26 @@ pub data Move {
   course: ProofOnly<Course>,  // what the speeds were worked out from
 } where top_speed > 0
 
+// The queue as it was when moves were last added, and the reach from the start of each. Ticks only
+// read it, so they take no longer for a long queue, and nor does copying a Planner.
+data Plan { moves: List<Move> = [], reaches: List<Int> = [0] }
+
 pub type Planner {
   pub readonly acceleration: Acceleration,
   pub readonly origin: Point,  // where the first move starts, or the stage rests if there's none
-  pub readonly moves: List<Move> = [],
   pub readonly progress: Size = 0,  // how much of the first move is done
-  pub readonly speed: Speed = 0,    // how far the last tick went
-  reach: Int = 0,
-}
-  claim if @moves.is_empty() { @progress == 0 } else { @progress < @moves[0].path.length }
-  claim is_chain(@origin, @moves)
-  claim @reach == reach_of(@moves, @acceleration)
-  claim distance_to_stop(@speed, @acceleration) <= @reach - @progress
-  claim if @moves.size > 0 { @speed <= max(@moves[0].top_speed, @acceleration) }
+  pub readonly speed: Speed = 0,  // how far the last tick went
+  plan: Frozen<Plan> = Frozen.of(Plan {}),
+  finished: Size = 0,  // how many of the plan's moves have left the queue
+} where finished <= plan.moves.size
+  claim if @moves().is_empty() { @progress == 0 } else { @progress < @moves()[0].path.length }
+  claim is_chain(@origin, @moves())
+  claim are_reaches_of(@plan.reaches, @plan.moves, @acceleration)
+  claim distance_to_stop(@speed, @acceleration) <= reach_of(@moves(), @acceleration) - @progress
+  claim if @moves().size > 0 { @speed <= max(@moves()[0].top_speed, @acceleration) }
 
 // Each move starts on the step where the one before it ends.
-spec fn is_chain(origin: Point, moves: [Move]) -> Bool {
+pub spec fn is_chain(origin: Point, moves: [Move]) -> Bool {
   (moves.size == 0 or moves[0].path.start() == origin)
     and every i in 1..moves.size { moves[i].path.start() == moves[i - 1].path.end() }
 }
@@ -53,38 +57,49 @@ fn slower_speed(before: Move, after: Move) -> Speed? {
   if limit < before.top_speed { limit } else { none }
 }
 
-fn look_ahead(moves: [Move], acceleration: Acceleration) -> Int {
-  claim result == reach_of(moves, acceleration)
+spec fn are_reaches_of(reaches: [Int], moves: [Move], acceleration: Acceleration) -> Bool {
+  reaches.size == moves.size + 1
+    and every i, reach in reaches { reach == reach_of(moves[i..], acceleration) }
+}
 
-  var reach = 0
+fn look_ahead(moves: [Move], acceleration: Acceleration) -> List<Int> {
+  claim are_reaches_of(result, moves, acceleration)
+
+  var reaches = List.filled(moves.size + 1, 0)
   for i in reverse 0..moves.size {
+    var rest = reaches[i + 1]
     if i + 1 < moves.size and slower_speed(moves[i], moves[i + 1]) is some(speed) {
-      reach = min(reach, ramp.braking_distance(speed, acceleration))
+      rest = min(rest, ramp.braking_distance(speed, acceleration))
     }
 
-    reach += moves[i].path.length
+    reaches[i] = moves[i].path.length + rest
   }
 
-  reach
+  reaches
 }
 
 pub fn Planner.new(position: Point, acceleration: Acceleration) -> Planner {
   Planner { origin: position, acceleration }
 }
 
+// The moves that haven't finished.
+pub fn Planner.moves(self) -> [Move] { @plan.moves[@finished..] }
+
 pub fn Planner.position(self) -> Point {
-  if @moves.is_empty() { @origin } else { @moves[0].path.step_at(@progress) }
+  if @moves().is_empty() { @origin } else { @moves()[0].path.step_at(@progress) }
 }
 
 // Where the stage will be once the queue has run dry.
 pub fn Planner.destination(self) -> Point {
-  if @moves.is_empty() { @origin } else { @moves[@moves.size - 1].path.end() }
+  if @moves().is_empty() { @origin } else { @moves()[@moves().size - 1].path.end() }
 }
 
-pub spec fn Planner.distance_left(self) -> Int { @moves.sum(move => move.path.length) - @progress }
+pub spec fn Planner.distance_left(self) -> Int {
+  @moves().sum(move => move.path.length) - @progress
+}
 
 pub spec fn Planner.distance_to_end_of(self, index: Int) -> Int {
-  @moves.first_items(index + 1).sum(move => move.path.length) - @progress
+  @moves().first_items(index + 1).sum(move => move.path.length) - @progress
 }
 
 // If no more moves ever came, the stage could stop by the end of those that it has.
@@ -92,14 +107,16 @@ pub proof fn always_has_room_to_stop(planner: Planner) {
   claim distance_to_stop(planner.speed, planner.acceleration) <= planner.distance_left()
 }
 
-pub fn Planner.push(edit self, take move: Move) {
-  proved require move.path.start() == @destination()
-  claim identical(@moves, old @moves + [move])
+pub fn Planner.append(edit self, added: [Move]) {
+  proved require is_chain(@destination(), added)
+  claim identical(@moves(), old @moves() + added)
   claim @position() == old @position() and @speed == old @speed
 
-  proof pushing_keeps_reach(@moves, move, @acceleration)
-  @moves.push(move)
-  @reach = look_ahead(@moves, @acceleration)
+  proof appending_keeps_reach(@moves(), added, @acceleration)
+  moves = @moves() + added
+  reaches = look_ahead(moves, @acceleration)
+  @finished = 0
+  @plan = Frozen.of(Plan { moves, reaches })
 }
 
 // Moves the stage for one tick, and returns the moves that it finished.
@@ -110,50 +127,58 @@ pub fn Planner.tick(edit self, is_braking: Bool) -> List<Move> {
 
   // It brakes as hard as it may when it's told to, and otherwise it never stalls.
   claim if is_braking { @speed == max(old @speed - @acceleration, 0) }
-  claim if not is_braking and old @moves.size > 0 { @speed > 0 }
+  claim if not is_braking and old @moves().size > 0 { @speed > 0 }
 
   // It keeps to the speed of each move that it covers any of, and of each corner that it reaches.
   claim every move in result { @speed <= move.top_speed }
-  claim if @progress > 0 { @speed <= @moves[0].top_speed }
-  claim every i in 1..old @moves.size {
-    if i <= result.size { @speed <= max((old @moves)[i].corner_speed, @acceleration) }
+  claim if @progress > 0 { @speed <= @moves()[0].top_speed }
+  claim every i in 1..old @moves().size {
+    if i <= result.size { @speed <= max((old @moves())[i].corner_speed, @acceleration) }
   }
 
   // Moves finish in order, and the stage is still bound for the same step.
-  claim identical(result + @moves, old @moves)
+  claim identical(result + @moves(), old @moves())
   claim every i in 0..result.size { (old self).distance_to_end_of(i) <= @speed }
   claim @destination() == old @destination()
   claim @origin
-    == if result.size == 0 { old @origin } else { (old @moves)[result.size - 1].path.end() }
+    == if result.size == 0 { old @origin } else { (old @moves())[result.size - 1].path.end() }
 
-  wanted = if is_braking or @moves.is_empty() { 0 } else { @moves[0].top_speed }
-  @speed = ramp.next_speed(@speed, wanted, @reach - @progress, @acceleration)
+  wanted = if is_braking or @moves().is_empty() { 0 } else { @moves()[0].top_speed }
+  @speed = ramp.next_speed(@speed, wanted, @plan.reaches[@finished] - @progress, @acceleration)
   @progress += @speed
 
-  var finished = List<Move>()
-  while @moves.size > 0 and @progress >= @moves[0].path.length {
-    invariant identical(finished + @moves, old @moves)
-    invariant @moves.sum(move => move.path.length) - @progress == old @distance_left() - @speed
-    invariant distance_to_stop(@speed, @acceleration) <= reach_of(@moves, @acceleration) - @progress
-    invariant if @moves.size > 0 { @speed <= max(@moves[0].top_speed, @acceleration) }
-    invariant if @moves.size > 0 and @progress > 0 { @speed <= @moves[0].top_speed }
+  first = @finished
+  while @finished < @plan.moves.size and @progress >= @plan.moves[@finished].path.length {
+    spec left = @plan.moves[@finished..]
 
-    proof if @moves.size > 1 and slower_speed(@moves[0], @moves[1]) is some(limit) {
+    invariant first <= @finished <= @plan.moves.size
+    invariant left.sum(move => move.path.length) - @progress == old @distance_left() - @speed
+    invariant distance_to_stop(@speed, @acceleration) <= reach_of(left, @acceleration) - @progress
+    invariant if left.size > 0 { @speed <= max(left[0].top_speed, @acceleration) }
+    invariant if left.size > 0 and @progress > 0 { @speed <= left[0].top_speed }
+
+    proof if left.size > 1 and slower_speed(left[0], left[1]) is some(limit) {
       ramp.faster_needs_more_room(@speed, limit, @acceleration)
     }
 
-    move = @moves.remove(0)
-    @progress -= move.path.length
-    @origin = move.path.end()
-    finished.push(move)
+    @progress -= @plan.moves[@finished].path.length
+    @origin = @plan.moves[@finished].path.end()
+    @finished += 1
   }
 
-  if finished.size > 0 { @reach = look_ahead(@moves, @acceleration) }
-  finished
+  ended = copy @plan.moves[first..@finished]
+
+  // A long plan holds a lot of memory.
+  if first < @finished == @plan.moves.size {
+    @finished = 0
+    @plan = Frozen.of(Plan {})
+  }
+
+  ended
 }
 
-proof fn pushing_keeps_reach(moves: [Move], move: Move, acceleration: Acceleration) {
-  claim reach_of(moves + [move], acceleration) >= reach_of(moves, acceleration)
+proof fn appending_keeps_reach(moves: [Move], added: [Move], acceleration: Acceleration) {
+  claim reach_of(moves + added, acceleration) >= reach_of(moves, acceleration)
 
-  if moves.size > 1 { pushing_keeps_reach(moves[1..], move, acceleration) }
+  if moves.size > 1 { appending_keeps_reach(moves[1..], added, acceleration) }
 }

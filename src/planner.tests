@@ -6,20 +6,24 @@ fn at_rest() -> Planner { Planner(at(0, 0, 0), acceleration: step) }
 
 // Speeds here are in steps a tick.
 fn Planner.push_line(edit self, to: Point, top: Int, corner: Int) {
-  route = course.line(@destination(), to)
-  @push(Move {
+  @append([line_move(@destination(), to, top, corner)])
+}
+
+fn line_move(from: Point, to: Point, top: Int, corner: Int) -> Move {
+  route = course.line(from, to)
+  Move {
     id: none,
     path: route.path,
     top_speed: top * step,
     corner_speed: corner * step,
     course: proof_only(route),
-  })
+  }
 }
 
 // Runs the queue dry, and returns how many whole steps each tick went.
 fn Planner.run(edit self) -> List<Int> {
   var speeds = List<Int>()
-  while not @moves.is_empty() {
+  while not @moves().is_empty() {
     _ = @tick(is_braking: false)
     speeds.push(@speed / step)
   }
@@ -70,4 +74,11 @@ test "lines whose lengths aren't whole steps leave no drift" (points: [NearPoint
   planner.push_line(at(1, 2, 3), top: 5, corner: 5)
   _ = planner.run()
   expect planner.position() == at(1, 2, 3)
+}
+
+test "the stage looks ahead through 50,000 moves that come at once" {
+  var whole = at_rest(), pieces = at_rest()
+  whole.push_line(at(50_000, 0, 0), top: 200, corner: 200)
+  pieces.append(List.filled_by(50_000, x => line_move(at(x, 0, 0), at(x + 1, 0, 0), 200, 200)))
+  expect pieces.run() == whole.run()
 }

@@ -165,7 +165,7 @@ pub fn status_reply(now: Controller) -> Text {
   position = if stage.homing is :homed { "{stage.planner.position()}" } else { "unknown" }
   "ok state={state_word(stage.mode, stage.homing, stage.is_at_rest())} position={position}"
     + " speed={stage.planner.speed.ceil_div(step_per_second)}"
-    + " queued={stage.planner.moves.count(move => move.id is not none)}"
+    + " queued={stage.planner.moves().count(move => move.id is not none)}"
     + " ended={now.history.last_ended} time={now.ticks}"
 }
 

@@ -58,16 +58,16 @@ pub type Stage {
 }
   claim 5 * @planner.acceleration <= 4 * @machine.acceleration
   claim is_free(@planner.origin, @machine, @clamps)
-  claim every move in @planner.moves { is_safe(move.path, @machine, @clamps) }
-  claim suits_motors(@planner.moves, @machine)
-  claim every move in @planner.moves { move.top_speed <= @machine.max_speed * 1000 }
-  claim if @planner.moves.last() is some(move) {
+  claim every move in @planner.moves() { is_safe(move.path, @machine, @clamps) }
+  claim suits_motors(@planner.moves(), @machine)
+  claim every move in @planner.moves() { move.top_speed <= @machine.max_speed * 1000 }
+  claim if @planner.moves().last() is some(move) {
     @last_course is some(course) and identical(course, move.course)
   }
 
-  claim every i, id in ids_of(@planner.moves) { id == @last_ended() + 1 + i }
+  claim every i, id in ids_of(@planner.moves()) { id == @last_ended() + 1 + i }
   claim if @homing is :homing {
-    @planner.moves.size > 0 and @planner.destination() == @machine.home()
+    @planner.moves().size > 0 and @planner.destination() == @machine.home()
   }
 
   // Only a tick moves the stage or takes a move from the queue.
@@ -76,7 +76,7 @@ pub type Stage {
       and @planner.position() == old @planner.position()
       and @planner.progress == old @planner.progress
       and @planner.speed == old @planner.speed
-      and identical(@planner.moves.first_items(old @planner.moves.size), old @planner.moves)
+      and identical(@planner.moves().first_items(old @planner.moves().size), old @planner.moves())
   }
 
   // Only `remove_clamp` forgets a clamp, and only `resume` ends a pause or a stop.
@@ -91,7 +91,7 @@ pub type Stage {
   claim every method {
     if old @homing is not :homed and @homing is :homed {
       old @homing is :homing
-        and @planner.moves.is_empty()
+        and @planner.moves().is_empty()
         and @planner.position() == @machine.home()
     }
   }
@@ -99,7 +99,7 @@ pub type Stage {
 spec fn ids_of(moves: [Move]) -> [Int] { moves.filter_map(move => move.id) }
 
 // Every move up to this one has left the queue, and every later one is still in it.
-pub spec fn Stage.last_ended(self) -> Int { @last_id - ids_of(@planner.moves).size }
+pub spec fn Stage.last_ended(self) -> Int { @last_id - ids_of(@planner.moves()).size }
 
 spec fn is_free(point: Point, machine: Machine, clamps: [Clamp]) -> Bool {
   machine.workspace().contains(point) and every clamp in clamps { not clamp.region.contains(point) }
@@ -151,19 +151,19 @@ pub fn Stage.home(edit self) -> Int fails Refusal {
   }
 
   claim if succeeds {
-    result == old @last_id + 1 and @planner.moves.last()?.id == result
+    result == old @last_id + 1 and @planner.moves().last()?.id == result
   }
 
   // It doesn't drag the tool across the work.
   claim if succeeds {
-    @planner.moves is [lift, traverse]
+    @planner.moves() is [lift, traverse]
       and lift.path.is_straight()
       and traverse.path.is_straight()
       and lift.path.end() == Point { ..old @planner.position(), z: @machine.travel.z }
   }
 
   if @mode is :stopped { fail :stopped }
-  if not @planner.moves.is_empty() { fail :busy }
+  if not @planner.moves().is_empty() { fail :busy }
   here = @planner.destination()
   above = Point { ..here, z: @machine.home().z }
   lift = course.line(here, above)
@@ -182,8 +182,8 @@ pub fn Stage.queue(edit self, order: Order) -> Int fails Refusal {
   claim if fails { identical(self, old self) } else { @clamps == old @clamps }
   claim if not (old self).is_ready_for(order) { fails }
   claim if succeeds {
-    @planner.moves.last() is some(move)
-      and identical(@planner.moves, old @planner.moves + [move])
+    @planner.moves().last() is some(move)
+      and identical(@planner.moves(), old @planner.moves() + [move])
       and move.id == result
       and result == old @last_id + 1
       and move.top_speed <= order.speed * 1000
@@ -204,7 +204,7 @@ pub fn Stage.queue(edit self, order: Order) -> Int fails Refusal {
   if not (1 <= order.speed <= @machine.max_speed) { fail :bad_speed }
   start = @planner.destination()
   if order.from is some(expected) and expected != start { fail :wrong_start }
-  if @planner.moves.size >= max_queued_moves { fail :queue_full }
+  if @planner.moves().size >= max_queued_moves { fail :queue_full }
   route = order.shape.course_from(start)
   @check_path(route.path)
 
@@ -215,7 +215,7 @@ pub fn Stage.queue(edit self, order: Order) -> Int fails Refusal {
 spec fn Stage.is_ready_for(self, order: Order) -> Bool {
   @homing is :homed
     and @mode is not :stopped
-    and @planner.moves.size < 1000
+    and @planner.moves().size < 1000
     and 1 <= order.speed <= @machine.max_speed
     and (order.from is none or order.from == @planner.destination())
 }
@@ -289,17 +289,19 @@ fn Stage.push(edit self, take route: Course, speed: StepsPerSecond, has_id: Bool
   }
 
   if has_id { @last_id += 1 }
-  @planner.push(Move {
-    id: if has_id { @last_id } else { none },
-    path: route.path,
-    top_speed: @machine.top_speed(route, speed),
-    corner_speed: if @last_course is some(before) {
-      @machine.corner_speed(before, route)
-    } else {
-      0
+  @planner.append([
+    Move {
+      id: if has_id { @last_id } else { none },
+      path: route.path,
+      top_speed: @machine.top_speed(route, speed),
+      corner_speed: if @last_course is some(before) {
+        @machine.corner_speed(before, route)
+      } else {
+        0
+      },
+      course: proof_only(route),
     },
-    course: proof_only(route),
-  })
+  ])
 
   @last_course = route
 }
@@ -311,7 +313,7 @@ pub fn Stage.add_clamp(edit self, take clamp: Clamp) fails Refusal {
   if @clamps.any(other => other.name == clamp.name) { fail :name_taken }
   if @clamps.size >= max_clamps { fail :too_many_clamps }
   if clamp.region.contains(@planner.origin) { fail :in_the_way }
-  for move in @planner.moves {
+  for move in @planner.moves() {
     if move.path.touches(clamp.region) { fail :in_the_way }
   }
 
@@ -345,7 +347,7 @@ pub fn Stage.stop(edit self) {
 pub fn Stage.resume(edit self) fails Refusal {
   claim identical(@planner, old @planner)
   claim if old @mode is :paused or (old self).is_at_rest() { succeeds and @mode is :running }
-  claim if old @mode is :stopped and @mode is not :stopped { @planner.moves.is_empty() }
+  claim if old @mode is :stopped and @mode is not :stopped { @planner.moves().is_empty() }
 
   if @mode is :stopped and not @is_at_rest() { fail :busy }
   @mode = :running
@@ -353,16 +355,16 @@ pub fn Stage.resume(edit self) fails Refusal {
 
 // Whether ticks would change nothing.
 pub fn Stage.is_at_rest(self) -> Bool {
-  @planner.speed == 0 and (@planner.moves.is_empty() or @mode is :paused)
+  @planner.speed == 0 and (@planner.moves().is_empty() or @mode is :paused)
 }
 
 // Runs the stage for a millisecond, and reports the moves that ended in it.
 pub fn Stage.tick(edit self) -> List<Report> {
   claim (@planner.speed - old @planner.speed).abs() <= @machine.acceleration
   claim @planner.speed <= @machine.max_speed * 1000
-  claim @planner.speed == 0 or kept_to_limits(old @planner.moves, @planner, @machine)
+  claim @planner.speed == 0 or kept_to_limits(old @planner.moves(), @planner, @machine)
   claim if @mode is not :running { @planner.speed == 0 or @planner.speed < old @planner.speed }
-  claim if old @mode is :running and old @planner.moves.size > 0 { @planner.speed > 0 }
+  claim if old @mode is :running and old @planner.moves().size > 0 { @planner.speed > 0 }
   claim @mode == old @mode and @clamps == old @clamps
 
   // Only a stop can keep homing from ending well, and nothing here undoes it afterward.
@@ -377,8 +379,8 @@ pub fn Stage.tick(edit self) -> List<Report> {
 
   // A stop cancels the queue where the stage comes to rest. Otherwise what's left is unchanged.
   claim if @planner.speed == 0 { @planner.position() == old @planner.position() }
-  claim identical(@planner.moves, (old @planner.moves).last_items(@planner.moves.size))
-  claim if @mode is :stopped and @planner.speed == 0 { @planner.moves.is_empty() }
+  claim identical(@planner.moves(), (old @planner.moves()).last_items(@planner.moves().size))
+  claim if @mode is :stopped and @planner.speed == 0 { @planner.moves().is_empty() }
 
   // The controller skips the ticks of a stage that's at rest.
   claim if (old self).is_at_rest() { result.is_empty() and @planner.speed == 0 and @is_at_rest() }
@@ -391,22 +393,22 @@ pub fn Stage.tick(edit self) -> List<Report> {
   // stop has brought the stage to rest.
   claim every report in result {
     match report {
-      :done(id, at) => any i, move in old @planner.moves {
+      :done(id, at) => any i, move in old @planner.moves() {
         move.id == id
           and at == move.path.end()
           and (old @planner).distance_to_end_of(i) <= @planner.speed
       }
-      :canceled(_) => @mode is :stopped and @planner.speed == 0 and @planner.moves.is_empty()
+      :canceled(_) => @mode is :stopped and @planner.speed == 0 and @planner.moves().is_empty()
     }
   }
 
-  prove every move in @planner.moves { is_free(move.path.end(), @machine, @clamps) } by {
+  prove every move in @planner.moves() { is_free(move.path.end(), @machine, @clamps) } by {
     prove is_free(move.path.step_at(move.path.length), @machine, @clamps)
   }
 
   finished = @planner.tick(is_braking: @mode is not :running)
   var reports = done_reports(finished)
-  if @homing is :homing and @planner.moves.is_empty() { @homing = :homed }
+  if @homing is :homing and @planner.moves().is_empty() { @homing = :homed }
   if @mode is :stopped and @planner.speed == 0 { reports.append(@cancel_moves()) }
   reports
 }
@@ -414,7 +416,7 @@ pub fn Stage.tick(edit self) -> List<Report> {
 // Whether the last tick's speed suited each of the moves that it covered any of, and each corner
 // that it reached.
 spec fn kept_to_limits(moves: [Move], now: Planner, machine: Machine) -> Bool {
-  finished = moves.size - now.moves.size
+  finished = moves.size - now.moves().size
   every i, move in moves {
     is_covered = i < finished or (i == finished and now.progress > 0)
     is_reached = 0 < i <= finished
@@ -433,10 +435,10 @@ fn done_reports(moves: [Move]) -> List<Report> {
 }
 
 fn Stage.cancel_moves(edit self) -> List<Report> {
-  claim result.map(report => report.id()) == ids_of(old @planner.moves)
+  claim result.map(report => report.id()) == ids_of(old @planner.moves())
   claim every report in result { report is :canceled(..) }
 
-  reports = @planner.moves.filter_map(move => Report.canceled(try move.id))
+  reports = @planner.moves().filter_map(move => Report.canceled(try move.id))
   @planner = Planner(@planner.position(), @planner.acceleration)
   if @homing is :homing { @homing = :unhomed }
   reports

@@ -175,7 +175,7 @@ test "a rounded corner is taken as fast as its radius allows" {
   stage.go(:line(at(53_000, 50_000, 0)))
   while not stage.is_at_rest() {
     _ = stage.tick()
-    if stage.planner.moves.size == 2 { speeds.push(stage.planner.speed / 1000) }
+    if stage.planner.moves().size == 2 { speeds.push(stage.planner.speed / 1000) }
   }
 
   // That's the square root of 3/5 × 500,000 × 3,000, less at most one tick's braking.
@@ -285,7 +285,7 @@ test "braking on an arc whose radii differ keeps to the acceleration limit" {
   // The arc is a quarter of a turn, in which its radius falls from 4 to 1.
   var xs = List<F64>(), ys = List<F64>()
   for _ in 0..3 {
-    t = F64(stage.planner.progress) / F64(stage.planner.moves[0].path.length)
+    t = F64(stage.planner.progress) / F64(stage.planner.moves()[0].path.length)
     xs.push((4.0 - 3.0 * t) * (t * tau / 4.0).sin())
     ys.push((4.0 - 3.0 * t) * (t * tau / 4.0).cos())
     _ = stage.tick()
@@ -472,7 +472,7 @@ test "a line in many pieces takes no longer than its limits call for" {
   piece = max(scaled(2000, machine), 1)
   var stage = homed_at(machine.home(), machine), ticks = 0
   for _ in 0..80 { stage.go(:jog(at(piece, 0, 0))) }
-  while not stage.planner.moves.is_empty() {
+  while not stage.planner.moves().is_empty() {
     _ = stage.tick()
     ticks += 1
   }
