@@ -39,6 +39,12 @@ pub fn Arc.course_from(self, from: Point) -> Course fails ArcError {
   }
 }
 
+// Whether its ends lie on one circle.
+pub fn Arc.can_start_at(self, from: Point) -> Bool {
+  _ = @spiral_from(from) catch _ { return false }
+  true
+}
+
 fn Arc.spiral_from(self, from: Point) -> Spiral fails ArcError {
   (from_x, from_y) = (from.x - @center_x, from.y - @center_y)
   (to_x, to_y) = (@to.x - @center_x, @to.y - @center_y)

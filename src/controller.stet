@@ -2,6 +2,7 @@
 import shared_state { SharedState, Tx, Visitor }
 import tasks
 import ./history { History }
+import ./machine { Machine }
 import ./stage { Refusal, Report, Stage }
 
 // How often a moving stage is brought up to date, if no caller does that sooner.
@@ -57,6 +58,10 @@ pub fn command<R: Owned>(apply: pure fn(edit Stage) -> R fails Refusal uses noth
     tx.wake_all(stage_changed)
     apply(edit controller.stage)
   })
+}
+
+pub fn machine() -> Machine {
+  shared_state.read(Shared, controller => controller.stage.machine)
 }
 
 pub fn last_ended() -> Int {

@@ -4,6 +4,7 @@ import net
 import tasks
 import server/listener
 import ./controller { Shared }
+import ./jobs { Jobs, JobStore }
 import ./machine {
   can_reverse_at_a_crawl, Machine, standard, StepsPerSecond, StepsPerSecondSquared, Travel,
 }
@@ -33,7 +34,7 @@ fn main() {
     fail cli.invalid("stage", "--start is outside --travel")
   }
 
-  with Shared = controller.new(Stage(machine, position)) {
+  with Shared = controller.new(Stage(machine, position)), Jobs = JobStore() {
     has_listened = listener.serve(
       listen.host,
       listen.port,

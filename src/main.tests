@@ -340,3 +340,63 @@ test "a shutdown doesn't wait for an idle caller" with scenarios {
     expect checkpoint().at - since.at < 1000
   })
 }
+
+// Each pair is a line and its reply.
+fn converse(connection: Str, exchanges: [(Str, Str)]) {
+  for (line, reply) in exchanges { expect ask(connection, line) == reply }
+}
+
+// All but the last move of a tag's outline, which is `add tag jog 0,0,1000 20000`.
+fn begin_tag() {
+  converse("a", [
+    ("job tag 5", "ok"),
+    ("add tag jog 0,0,-1000 20000", "ok 1"),
+    ("add tag line 20000,0,-1000 50000", "ok 2"),
+    ("add tag arc ccw 20000,10000,-1000 20000,5000 50000", "ok 3"),
+    ("add tag line 0,10000,-1000 50000 from 20000,10000,-1000", "ok 4"),
+  ])
+}
+
+test "a job is stored before homing, and all callers share it" with scenarios {
+  with_server(() => {
+    begin_tag()
+    converse("b", [
+      ("job tag 5", "error name-taken"),
+      ("jobs", "ok tag=4/5"),
+      ("add tag jog 0,0,1000 20000", "ok 5"),
+      ("add tag jog 0,0,1000 20000", "error job-full"),
+      ("forget tag", "ok"),
+      ("forget tag", "error no-such-job"),
+      ("add tag jog 0,0,1000 20000", "error no-such-job"),
+      ("jobs", "ok"),
+    ])
+    expect ask("a", List.filled_by(17, n => "job j{n} 50000").join("\n"))
+      == "{"ok\n".repeat(16)}error too-many-jobs"
+  })
+}
+
+test "a refused move leaves a hole in its job" with scenarios {
+  with_server(() => {
+    converse("a", [
+      ("job bad 0", "error usage job NAME COUNT"),
+      ("job bad 50001", "error usage job NAME COUNT"),
+      ("job bad 2", "ok"),
+      ("add bad jog 1,0,0 0", "error bad-speed"),
+      ("add bad jog 1,0,0 1000 from 5,0,0", "error wrong-start"),
+      ("add bad arc cw 100,0,0 10,0 1000", "error bad-arc"),
+      ("add bad home", "error usage add NAME MOVE"),
+      ("add bad jog 1,0,0 1000", "ok 1"),
+      ("jobs", "ok bad=1/2"),
+      ("forget bad", "ok"),
+    ])
+  })
+}
+
+test "callers that add to a job at once each get their own number" with scenarios {
+  with_server(() => {
+    expect ask("a", "job j 2") == "ok"
+    replies =
+      simulate(only: [], () => tasks.map_index(3, i => ask("caller-{i}", "add j jog 1,0,0 9")))
+    expect replies.sorted() == ["error job-full", "ok 1", "ok 2"]
+  })
+}

@@ -1,6 +1,7 @@
 // The lines that callers send and receive. README.md describes them.
 import ./arc { Arc, Turn }
 import ./controller { Controller }
+import ./jobs { Job, MoveCount }
 import ./machine { Machine, step_per_second }
 import ./space { Point, read_coordinate, Region }
 import ./stage { Clamp, Homing, Mode, Order, Refusal, Report, Shape }
@@ -18,6 +19,10 @@ pub type Command =
   | clamps
   | watch
   | outcome(id: Int)
+  | job(name: Text, count: MoveCount)
+  | add(name: Text, Order)
+  | jobs
+  | forget(name: Text)
 
 pub type BadLine = unknown_command | usage(Text)
 
@@ -39,6 +44,10 @@ const usages: List<Text> = [
   "clamps",
   "watch",
   "outcome ID",
+  "job NAME COUNT",
+  "add NAME MOVE",
+  "jobs",
+  "forget NAME",
 ]
 
 pub fn parse(line: Str) -> Command fails BadLine {
@@ -53,9 +62,6 @@ fn read_command(words: [Str]) -> Command? {
     ["limits"] => :limits
     ["status"] => :status
     ["home"] => :home
-    ["line", to, ..] => read_move(:line(try Point.read(to)), words[2..])
-    ["jog", offset, ..] => read_move(:jog(try Point.read(offset)), words[2..])
-    ["arc", turn, to, center, ..] => read_move(:arc(try read_arc(turn, to, center)), words[4..])
     ["pause"] => :pause
     ["resume"] => :resume
     ["stop"] => :stop
@@ -67,6 +73,19 @@ fn read_command(words: [Str]) -> Command? {
     ["clamps"] => :clamps
     ["watch"] => :watch
     ["outcome", id] => :outcome(try id.to_int())
+    ["job", name, count] => :job(try read_name(name), try MoveCount.of(try count.to_int()))
+    ["add", name, ..] => :add(try read_name(name), try read_move(words[2..]))
+    ["jobs"] => :jobs
+    ["forget", name] => :forget(try read_name(name))
+    else => :move(try read_move(words))
+  }
+}
+
+fn read_move(words: [Str]) -> Order? {
+  match words {
+    ["line", to, ..] => read_order(:line(try Point.read(to)), words[2..])
+    ["jog", offset, ..] => read_order(:jog(try Point.read(offset)), words[2..])
+    ["arc", turn, to, center, ..] => read_order(:arc(try read_arc(turn, to, center)), words[4..])
     else => none
   }
 }
@@ -94,11 +113,10 @@ fn read_name(word: Str) -> Text? {
 }
 
 // Reads the words that every kind of move ends with.
-fn read_move(shape: Shape, words: [Str]) -> Command? {
+fn read_order(shape: Shape, words: [Str]) -> Order? {
   match words {
-    [speed] => :move(Order { shape, speed: try speed.to_int() })
-    [speed, "from", from] =>
-      :move(Order { shape, speed: try speed.to_int(), from: try Point.read(from) })
+    [speed] => Order { shape, speed: try speed.to_int() }
+    [speed, "from", from] => Order { shape, speed: try speed.to_int(), from: try Point.read(from) }
     else => none
   }
 }
@@ -132,6 +150,9 @@ fn refusal_words(refusal: Refusal) -> Text {
     :too_many_clamps => "too-many-clamps"
     :in_the_way => "in-the-way"
     :no_such_clamp => "no-such-clamp"
+    :too_many_jobs => "too-many-jobs"
+    :no_such_job => "no-such-job"
+    :job_full => "job-full"
   }
 }
 
@@ -141,6 +162,12 @@ pub fn clamps_reply(clamps: [Clamp]) -> Text {
     reply.add(" {clamp.name}={clamp.region.low}:{clamp.region.high}")
   }
 
+  reply
+}
+
+pub fn jobs_reply(jobs: [Job]) -> Text {
+  var reply = "ok"
+  for job in jobs { reply.add(" {job.name}={job.moves.size}/{job.count}") }
   reply
 }
 

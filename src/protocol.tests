@@ -23,9 +23,10 @@ test "no line makes the parser panic" (line: Text) {
   _ = parse(line) catch _ {}
 }
 
-test "a clamp's name is short and plain" {
+test "a clamp's or a job's name is short and plain" {
   name = each("a=b", "a\u{1b}", "é", "n".repeat(65))
   expect parse("clamp {name} 0,0,0 1,1,1") fails :usage(_)
+  expect parse("job {name} 1") fails :usage(_)
 }
 
 test "an arc has a direction and a center" {

@@ -30,6 +30,9 @@ pub type Refusal =
   | too_many_clamps
   | in_the_way
   | no_such_clamp
+  | too_many_jobs
+  | no_such_job
+  | job_full
 
 pub type Report = done(id: Int, at: Point) | canceled(id: Int)
 
@@ -201,15 +204,20 @@ pub fn Stage.queue(edit self, order: Order) -> Int fails Refusal {
 
   if @mode is :stopped { fail :stopped }
   if @homing is not :homed { fail :not_homed }
-  if not (1 <= order.speed <= @machine.max_speed) { fail :bad_speed }
   start = @planner.destination()
-  if order.from is some(expected) and expected != start { fail :wrong_start }
+  order.check_terms(start, @machine)
   if @planner.moves().size >= max_queued_moves { fail :queue_full }
   route = order.shape.course_from(start)
   @check_path(route.path)
 
   @push(route, order.speed)
   @last_id
+}
+
+// Checks the parts of an order that aren't its shape.
+pub fn Order.check_terms(self, start: Point, machine: Machine) fails Refusal {
+  if not (1 <= @speed <= machine.max_speed) { fail :bad_speed }
+  if @from is some(expected) and expected != start { fail :wrong_start }
 }
 
 spec fn Stage.is_ready_for(self, order: Order) -> Bool {
@@ -227,7 +235,7 @@ spec fn is_free_between(a: Point, b: Point, machine: Machine, clamps: [Clamp]) -
     and every clamp in clamps { clamp.region.is_clear_of_box(a, b) }
 }
 
-spec fn Shape.leads(self, start: Point, end: Point) -> Bool {
+pub spec fn Shape.leads(self, start: Point, end: Point) -> Bool {
   match self {
     :line(to) => end == to
     :jog(by) => end.x - start.x == by.x and end.y - start.y == by.y and end.z - start.z == by.z

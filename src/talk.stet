@@ -2,6 +2,7 @@
 import net
 import server/listener
 import ./controller
+import ./jobs { Jobs }
 import ./protocol { Command }
 import ./stage { Refusal, Stage }
 
@@ -72,6 +73,16 @@ fn Session.run(edit self, command: Command) -> Text {
     :unclamp(name) => acknowledge(stage => stage.remove_clamp(name))
     :clamps => controller.observe(now => protocol.clamps_reply(now.stage.clamps))
     :outcome(id) => controller.observe(now => protocol.outcome_reply(now, id))
+    :job(name, count) => {
+      Jobs.create(name, count)
+      "ok"
+    }
+    :add(name, order) => "ok {Jobs.add(name, order, controller.machine())}"
+    :jobs => protocol.jobs_reply(Jobs.list())
+    :forget(name) => {
+      Jobs.forget(name)
+      "ok"
+    }
     :watch => {
       if @last_sent is none {
         @last_sent = controller.observe(now => now.history.last_ended)

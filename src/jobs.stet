@@ -1,0 +1,69 @@
+// The jobs that callers have stored. A job is a list of moves, measured from its own 0,0,0.
+must only panic explicitly  // It's edited in place, so a panic would end the server.
+
+import ./machine { Machine }
+import ./space { Point }
+import ./stage { Order, Refusal, Shape }
+
+const max_jobs = 16
+const zero = Point { x: 0, y: 0, z: 0 }
+
+pub type MoveCount = Int where 1 <= it <= 50_000
+pub data StoredMove { shape: Shape, speed: Int, end: Point }
+
+pub data Job {
+  name: Text,
+  count: MoveCount,  // how many moves it has when it's complete
+  moves: Frozen<List<StoredMove>> = Frozen.of([]),
+}
+
+pub shared port Jobs = JobStore { create, add, forget, list }
+
+pub type JobStore { jobs: List<Job> = [] }  // oldest first
+
+pub fn JobStore.new() -> JobStore { JobStore {} }
+
+pub fn JobStore.create(edit self, name: Str, count: MoveCount) fails Refusal {
+  claim if fails { @jobs == old @jobs } else { @jobs == old @jobs + [Job { name, count }] }
+
+  if @jobs.any(job => job.name == name) { fail :name_taken }
+  if @jobs.size >= max_jobs { fail :too_many_jobs }
+  @jobs.push(Job { name, count })
+}
+
+// Returns the move's number in its job.
+pub fn JobStore.add(edit self, name: Str, order: Order, machine: Machine) -> Int fails Refusal {
+  edit job = @jobs.first_where(job => job.name == name) else fail :no_such_job
+  job.add(order, machine)
+  job.moves.size
+}
+
+pub fn JobStore.forget(edit self, name: Str) fails Refusal {
+  @jobs.remove(@jobs.find_where(job => job.name == name) else fail :no_such_job)
+}
+
+pub fn JobStore.list(self) -> List<Job> { @jobs }
+
+fn Job.end(self) -> Point { @moves.last()?.end else zero }
+
+fn Job.add(edit self, order: Order, machine: Machine) fails Refusal {
+  claim if fails { self == old self }
+  claim if succeeds {
+    @moves.last() is some(move)
+      and @moves.value == old @moves.value + [move]
+      and move.shape == order.shape
+      and move.speed == order.speed
+      and order.shape.leads((old self).end(), move.end)
+  }
+
+  if @moves.size >= @count { fail :job_full }
+  start = @end()
+  order.check_terms(start, machine)
+  end = match order.shape {
+    :line(to) => to
+    :jog(offset) => start.plus(offset) else fail :out_of_travel
+    :arc(curve) => if curve.can_start_at(start) { curve.to } else { fail :bad_arc }
+  }
+
+  @moves.edit_value(moves => moves.push(StoredMove { shape: order.shape, speed: order.speed, end }))
+}
