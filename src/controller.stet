@@ -1,8 +1,12 @@
 // The one stage that all callers share, kept in step with the clock.
+import cores
 import shared_state { SharedState, Tx, Visitor }
 import tasks
+import server/listener
 import ./history { History }
+import ./jobs { Jobs }
 import ./machine { Machine }
+import ./space { Point }
 import ./stage { Refusal, Report, Stage }
 
 // How often a moving stage is brought up to date, if no caller does that sooner.
@@ -58,6 +62,22 @@ pub fn command<R: Owned>(apply: pure fn(edit Stage) -> R fails Refusal uses noth
     tx.wake_all(stage_changed)
     apply(edit controller.stage)
   })
+}
+
+// Returns where the job would end. It's checked on a copy of the stage, and holds nobody up.
+pub fn check_job(name: Str, origin: Point) -> Point {
+  job = Jobs.find(name)
+  stage = observe(now => now.stage)
+  compute(() => stage.check_job(job, origin))
+}
+
+// Does slow work on another thread. A shutdown abandons it, or the stage would move on until it
+// ended.
+fn compute<R: Copy + Owned>(work: pure fn() -> R fails Refusal uses nothing) -> R {
+  tasks.cancel_when(
+    () => cores.compute(work),
+    () => while not listener.is_draining() and tasks.sleep(update_interval) is :woke {},
+  ) else fail tasks.CancelReason.shutdown
 }
 
 pub fn machine() -> Machine {

@@ -1,8 +1,9 @@
 // The jobs that callers have stored. A job is a list of moves, measured from its own 0,0,0.
 must only panic explicitly  // It's edited in place, so a panic would end the server.
 
+import ./arc { Arc }
 import ./machine { Machine }
-import ./space { Point }
+import ./space { Coordinate, Point }
 import ./stage { Order, Refusal, Shape }
 
 const max_jobs = 16
@@ -17,7 +18,7 @@ pub data Job {
   moves: Frozen<List<StoredMove>> = Frozen.of([]),
 }
 
-pub shared port Jobs = JobStore { create, add, forget, list }
+pub shared port Jobs = JobStore { create, add, forget, list, find }
 
 pub type JobStore { jobs: List<Job> = [] }  // oldest first
 
@@ -44,7 +45,18 @@ pub fn JobStore.forget(edit self, name: Str) fails Refusal {
 
 pub fn JobStore.list(self) -> List<Job> { @jobs }
 
-fn Job.end(self) -> Point { @moves.last()?.end else zero }
+// Only a complete job can be checked or run.
+pub fn JobStore.find(self, name: Str) -> Job fails Refusal {
+  claim if succeeds {
+    @jobs.has(result) and result.name == name and result.moves.size >= result.count
+  }
+
+  job = @jobs.first_where(job => job.name == name) else fail :no_such_job
+  if job.moves.size < job.count { fail :incomplete }
+  job
+}
+
+pub fn Job.end(self) -> Point { @moves.last()?.end else zero }
 
 fn Job.add(edit self, order: Order, machine: Machine) fails Refusal {
   claim if fails { self == old self }
@@ -66,4 +78,17 @@ fn Job.add(edit self, order: Order, machine: Machine) fails Refusal {
   }
 
   @moves.edit_value(moves => moves.push(StoredMove { shape: order.shape, speed: order.speed, end }))
+}
+
+// The move as a caller would send it, with its job's 0,0,0 on `origin`. It's none if a coordinate
+// would be too far out to send.
+pub fn StoredMove.shape_at(self, origin: Point) -> Shape? {
+  to = try origin.plus(@end)
+  :arc(curve) = @shape else return :line(to)
+  :arc(Arc {
+    turn: curve.turn,
+    to,
+    center_x: try Coordinate.of(origin.x + curve.center_x),
+    center_y: try Coordinate.of(origin.y + curve.center_y),
+  })
 }

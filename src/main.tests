@@ -400,3 +400,26 @@ test "callers that add to a job at once each get their own number" with scenario
     expect replies.sorted() == ["error job-full", "ok 1", "ok 2"]
   })
 }
+
+test "a job is checked against the travel and the clamps, in any state" with scenarios {
+  with_server(() => {
+    begin_tag()
+    converse("a", [
+      ("check label 0,0,0", "error no-such-job"),
+      ("check tag 10000,10000,5000", "error incomplete"),
+      ("add tag jog 0,0,1000 20000", "ok 5"),
+      ("check tag 10000,10000,5000", "ok 10000,20000,5000"),
+      ("clamp vise 34000,14000,0 40000,16000,20000", "ok"),
+      ("stop", "ok"),
+      ("check tag 10000,10000,5000", "error crosses-clamp vise move 3"),
+      ("check tag 10000,10000,999", "error out-of-travel move 1"),
+      ("check tag 276000,10000,5000", "error out-of-travel move 3"),
+      ("check tag 8000,10000,5000", "ok 8000,20000,5000"),
+      ("check tag 8000,10000,50001", "error out-of-travel move 1"),
+      ("check tag 35000,15000,20000", "error crosses-clamp vise move 1"),
+      ("check tag 0,0,-10000000", "error out-of-travel move 1"),
+      ("check tag", "error usage check NAME X,Y,Z"),
+    ])
+    expect status(["state", "queued", "ended"]) == "stopped 0 0"
+  })
+}

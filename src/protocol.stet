@@ -23,6 +23,7 @@ pub type Command =
   | add(name: Text, Order)
   | jobs
   | forget(name: Text)
+  | check(name: Text, origin: Point)
 
 pub type BadLine = unknown_command | usage(Text)
 
@@ -48,6 +49,7 @@ const usages: List<Text> = [
   "add NAME MOVE",
   "jobs",
   "forget NAME",
+  "check NAME X,Y,Z",
 ]
 
 pub fn parse(line: Str) -> Command fails BadLine {
@@ -77,6 +79,7 @@ fn read_command(words: [Str]) -> Command? {
     ["add", name, ..] => :add(try read_name(name), try read_move(words[2..]))
     ["jobs"] => :jobs
     ["forget", name] => :forget(try read_name(name))
+    ["check", name, origin] => :check(try read_name(name), try Point.read(origin))
     else => :move(try read_move(words))
   }
 }
@@ -153,6 +156,8 @@ fn refusal_words(refusal: Refusal) -> Text {
     :too_many_jobs => "too-many-jobs"
     :no_such_job => "no-such-job"
     :job_full => "job-full"
+    :incomplete => "incomplete"
+    :in_move(number, reason) => "{refusal_words(reason)} move {number}"
   }
 }
 

@@ -20,6 +20,11 @@ pub fn Point.plus(self, offset: Point) -> Point? {
   }
 }
 
+// Whether this is where `step` is, as measured from `origin`.
+pub spec fn Point.is_measured_from(self, origin: Point, step: Point) -> Bool {
+  step.x == origin.x + @x and step.y == origin.y + @y and step.z == origin.z + @z
+}
+
 pub Point is Shown {
   fn text(self) -> Text { "{@x},{@y},{@z}" }
 }

@@ -1,6 +1,9 @@
 // The stage's rules: which moves it accepts, and what becomes of them.
+part runs
+
 import ./arc { Arc }
 import ./course { Course }
+import ./jobs { Job, StoredMove }
 import ./machine { Machine, StepsPerSecond }
 import ./path { Path }
 import ./planner { Move, Planner }
@@ -33,6 +36,8 @@ pub type Refusal =
   | too_many_jobs
   | no_such_job
   | job_full
+  | incomplete
+  | in_move(number: Int, Refusal)  // One of a job's moves isn't allowed.
 
 pub type Report = done(id: Int, at: Point) | canceled(id: Int)
 

@@ -1,8 +1,10 @@
 import math { tau }
 import random
 import ./fixtures { at, NearPoint }
+import ./jobs { JobStore }
 import ./machine { standard }
 import ./observer { Observer, runs_dry_smoothly, step_passed_over }
+import ./protocol { refusal_reply }
 
 fn Stage.run(edit self) -> List<Report> {
   var reports = List<Report>()
@@ -554,4 +556,84 @@ test "every rule holds through a random session on a random machine" (seed: u32)
   }
 
   run_random_session(machine, edit rng)
+}
+
+// The tests below are about jobs.
+
+fn job_of(orders: [Order], machine: Machine = standard) -> Job {
+  var store = JobStore()
+  store.create("job", orders.size)
+  for order in orders { _ = store.add("job", order, machine) }
+  store.find("job")
+}
+
+// The order that a caller would work out by hand, for a copy that's `by` away.
+fn shifted(order: Order, by: Point) -> Order {
+  shape: Shape = match order.shape {
+    :jog(offset) => :jog(offset)
+    :line(to) => :line(at(to.x + by.x, to.y + by.y, to.z + by.z))
+    :arc(Arc { turn, to, center_x, center_y }) => turning(
+      turn,
+      at(to.x + by.x, to.y + by.y, to.z + by.z),
+      at(center_x + by.x, center_y + by.y, 0),
+    )
+  }
+
+  Order { shape, speed: order.speed }
+}
+
+// Orders that could be stored as a job, and that often stray from the travel or meet a clamp.
+fn any_job_orders(edit rng: random.Rng, machine: Machine) -> List<Order> {
+  var store = JobStore(), orders = List<Order>()
+  count = 1 + rng.below(12)
+  store.create("job", count)
+  while orders.size < count {
+    order = any_order(edit rng, store.list()[0].end(), machine)
+    _ = store.add("job", order, machine) catch :bad_arc { continue }
+    orders.push(order)
+  }
+
+  orders
+}
+
+fn any_clamped_stage(edit rng: random.Rng, machine: Machine) -> Stage {
+  inset = scaled(15_000, machine)
+  here = at(inset, inset, machine.travel.z - scaled(10_000, machine))
+  var stage = homed_at(here, machine)
+  for n in 0..6 {
+    corner = here.plus(any_offset(edit rng, machine)) else panic("it's near")
+    opposite = corner.plus(any_offset(edit rng, machine)) else panic("it's near")
+    stage.clamp("c{n}", corner, opposite) catch :in_the_way {}
+  }
+
+  stage
+}
+
+test "each move of a job gets the verdict that it would get singly" (seed: u32) {
+  var rng = random.new(seed)
+  machine = each(machines)
+  orders = any_job_orders(edit rng, machine)
+  stage = any_clamped_stage(edit rng, machine)
+  (job, origin) = (job_of(orders, machine), stage.planner.destination())
+  verdict = "ok {stage.check_job(job, origin)}" catch refusal { refusal_reply(refusal) }
+  var singly = copy stage
+  for index, order in orders {
+    _ = singly.queue(shifted(order, origin)) catch refusal {
+      expect verdict == refusal_reply(:in_move(index + 1, refusal))
+      return
+    }
+  }
+
+  expect verdict == "ok {singly.planner.destination()}"
+}
+
+test "a job's arc is out of travel if its center or its curve is too far out" {
+  stage = homed_at(at(0, 0, 0))
+  center = at(space.max_coordinate, 0, 0)
+  sliver = job_of([Order { shape: turning(:clockwise, at(0, 9, 0), center), speed: 1 }])
+  expect stage.check_job(sliver, at(0, 0, 0)) == at(0, 9, 0)
+  expect stage.check_job(sliver, at(1, 0, 0)) fails :in_move(1, :out_of_travel)
+
+  circle = job_of([Order { shape: turning(:clockwise, at(0, 0, 0), center), speed: 1 }])
+  expect stage.check_job(circle, at(0, 0, 0)) fails :in_move(1, :out_of_travel)
 }

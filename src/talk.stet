@@ -1,5 +1,6 @@
 // Handles one connection: it reads each line, runs it, and sends the reply.
 import net
+import tasks
 import server/listener
 import ./controller
 import ./jobs { Jobs }
@@ -41,7 +42,15 @@ pub fn handle_connection(edit connection: listener.Connection) {
       continue
     }
 
-    reply = session.run(command) catch refusal { protocol.refusal_reply(refusal) }
+    // Earlier replies mustn't wait for a slow one.
+    if command is :check(..) { connection.flush() }
+    reply = session.run(command) catch problem {
+      match problem {
+        Refusal(refusal) => protocol.refusal_reply(refusal)
+        tasks.CancelReason(_) => return  // The server is shutting down.
+      }
+    }
+
     connection.send("{reply}\n")
   }
 }
@@ -83,6 +92,7 @@ fn Session.run(edit self, command: Command) -> Text {
       Jobs.forget(name)
       "ok"
     }
+    :check(name, origin) => "ok {controller.check_job(name, origin)}"
     :watch => {
       if @last_sent is none {
         @last_sent = controller.observe(now => now.history.last_ended)
