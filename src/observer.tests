@@ -144,7 +144,7 @@ data Promise { id: Int, ideal: Ideal, speed: Int }
 
 // A caller that remembers what it has been promised, and what it has seen.
 pub type Observer {
-  pub readonly promises: List<Promise> = [],
+  pub readonly promises: Deque<Promise> = Deque(),
   pub clamps: Map<Text, Region> = Map(),
   pub readonly position: Point,
   trail: Trail,
@@ -173,8 +173,13 @@ pub fn Observer.send(edit self, edit stage: Stage, order: Order) {
     return
   }
 
+  @await_move(id, order)
+}
+
+// Takes note of a move that has been accepted.
+pub fn Observer.await_move(edit self, id: Int, order: Order) {
   if @promises.is_empty() { @started = @trail.spots.size }
-  @promises.push(Promise { id, ideal, speed: order.speed })
+  @promises.push_back(Promise { id, ideal: Ideal(@destination(), order), speed: order.speed })
 }
 
 fn Observer.is_fair(self, refusal: Refusal, ideal: Ideal, stage: Stage) -> Bool {
@@ -200,7 +205,8 @@ pub fn Observer.watch_tick(edit self, edit stage: Stage) {
 
   tick = @trail.spots.size
   for report in reports {
-    Promise { id, ideal, speed } = @promises.remove(0)
+    Promise { id, ideal, speed } =
+      @promises.pop_front() else panic("only a promised move is reported")
     if report is :canceled(_) {
       expect report == :canceled(id) and stage.mode is :stopped and now == @position
       @unrounded = Trail(stage, float_error)  // The next move starts from the whole step.

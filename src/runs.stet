@@ -1,27 +1,109 @@
-// Checking a stored job against the stage.
+// Checking a stored job against the stage, and queuing it.
+//
+// A check can take seconds, so it's made on a copy of the stage. The stage itself then takes the
+// result only if it still applies.
 part of stage
 
-// Tries the job with its 0,0,0 on `origin`, and returns where it would end. This can take seconds.
+pub const max_unfinished_moves = 50_000
+
+// A job whose moves are all allowed, from this origin and among these clamps.
+pub type Run {
+  machine: Machine,
+  clamps: List<Clamp>,
+  origin: Point,
+  legs: Frozen<List<Leg>>,
+  job: ProofOnly<Job>,
+}
+  claim @legs.size == @job.moves.size and @legs.size > 0
+  claim can_take(@legs, @origin, @machine, @clamps)
+  claim every i, leg in @legs { leg.carries_out(@job.moves[i], @origin) }
+
+spec fn Leg.carries_out(self, move: StoredMove, origin: Point) -> Bool {
+  @speed == move.speed and move.end.is_measured_from(origin, @route.path.end())
+}
+
+// Tries the job with its 0,0,0 on `origin`, and returns where it would end.
 pub fn Stage.check_job(self, job: Job, origin: Point) -> Point fails Refusal {
   claim if succeeds { job.end().is_measured_from(origin, result) }
 
   var here = origin
-  for index, move in job.moves { here = @route_for(move, index + 1, origin, here).path.end() }
+  for index, move in job.moves {
+    leg = @leg_for(move, origin, here) catch refusal { fail :in_move(index + 1, refusal) }
+    here = leg.route.path.end()
+  }
 
   here
 }
 
-// Works out a job's move as if it had been sent singly, with the queue ending on `start`.
-fn Stage.route_for(self, move: StoredMove, number: Int, origin: Point, start: Point) -> Course
-    fails Refusal {
-  claim if succeeds {
-    is_safe(result.path, @machine, @clamps)
-      and result.path.start() == start
-      and move.end.is_measured_from(origin, result.path.end())
+// Tries the job with its 0,0,0 where the queue ends, and keeps what `start_run` needs.
+pub fn Stage.prepare_run(self, job: Job, from: Point?) -> Run fails Refusal {
+  proved require job.moves.size > 0
+  claim if succeeds { identical(result.job, job) and result.applies_to(self) }
+  claim if succeeds { from is none or from == result.origin }
+
+  @check_can_run(job.moves.size, from)
+  origin = @planner.destination()
+  var legs = List<Leg>(), here = origin
+  for index, move in job.moves {
+    leg = @leg_for(move, origin, here) catch refusal { fail :in_move(index + 1, refusal) }
+    here = leg.route.path.end()
+    legs.push(leg)
   }
 
-  shape = move.shape_at(origin) else fail :in_move(number, :out_of_travel)
-  route = shape.course_from(start) catch refusal { fail :in_move(number, refusal) }
-  @check_path(route.path) catch refusal { fail :in_move(number, refusal) }
-  route
+  Run { machine: @machine, clamps: @clamps, origin, legs: Frozen.of(legs), job: proof_only(job) }
+}
+
+// Queues the whole job, and returns its first and last ids. Returns none if the queue's end or the
+// clamps have changed since the run was prepared.
+pub fn Stage.start_run(edit self, run: Run) -> (Int, Int)? fails Refusal {
+  claim if fails or result is none { identical(self, old self) } else { @clamps == old @clamps }
+  claim succeeds == (old self).has_room_to_run(run.job.moves.size)
+  claim if succeeds { (result is not none) == run.applies_to(old self) }
+  claim if succeeds and result is some((first, last)) {
+    first == old @last_id + 1
+      and last == old @last_id + run.job.moves.size
+      and @planner.moves().size == old @planner.moves().size + run.job.moves.size
+      and every i, stored in run.job.moves {
+        move = @planner.moves()[old @planner.moves().size + i]
+        move.id == first + i
+          and move.top_speed <= stored.speed * 1000
+          and stored.end.is_measured_from(old @planner.destination(), move.path.end())
+      }
+  }
+
+  @check_can_run(run.legs.size, from: none)
+  if not run.applies_to(self) { return none }
+  first = @last_id + 1
+  @push(run.legs)
+  (first, @last_id)
+}
+
+fn Run.applies_to(self, stage: Stage) -> Bool {
+  @origin == stage.planner.destination() and @clamps == stage.clamps and @machine == stage.machine
+}
+
+spec fn Stage.has_room_to_run(self, count: Int) -> Bool {
+  @homing is :homed and @mode is not :stopped and @planner.moves().size + count <= 50_000
+}
+
+fn Stage.check_can_run(self, count: Size, from: Point?) fails Refusal {
+  if @mode is :stopped { fail :stopped }
+  if @homing is not :homed { fail :not_homed }
+  if from is some(expected) and expected != @planner.destination() { fail :wrong_start }
+  if @planner.moves().size + count > max_unfinished_moves { fail :queue_full }
+}
+
+// Works out a job's move as if it had been sent singly, with the queue ending on `start`.
+fn Stage.leg_for(self, move: StoredMove, origin: Point, start: Point) -> Leg fails Refusal {
+  claim if succeeds {
+    result.route.path.start() == start
+      and result.is_allowed(@machine, @clamps)
+      and result.carries_out(move, origin)
+  }
+
+  order = Order { shape: move.shape_at(origin) else fail :out_of_travel, speed: move.speed }
+  order.check_terms(start, @machine)
+  route = order.shape.course_from(start)
+  @check_path(route.path)
+  Leg { route, speed: order.speed }
 }

@@ -4,7 +4,7 @@ part runs
 import ./arc { Arc }
 import ./course { Course }
 import ./jobs { Job, StoredMove }
-import ./machine { Machine, StepsPerSecond }
+import ./machine { any_corner_allows_a_crawl, Machine, StepsPerSecond }
 import ./path { Path }
 import ./planner { Move, Planner }
 import ./space { Point, Region }
@@ -179,8 +179,8 @@ pub fn Stage.home(edit self) -> Int fails Refusal {
   @check_path(lift.path)
   @check_path(traverse.path)
 
-  @push(lift, @machine.homing_speed(), has_id: false)
-  @push(traverse, @machine.homing_speed())
+  @push([Leg { route: lift, speed: @machine.homing_speed() }], has_ids: false)
+  @push([Leg { route: traverse, speed: @machine.homing_speed() }])
   @homing = :homing
   @last_id
 }
@@ -215,7 +215,7 @@ pub fn Stage.queue(edit self, order: Order) -> Int fails Refusal {
   route = order.shape.course_from(start)
   @check_path(route.path)
 
-  @push(route, order.speed)
+  @push([Leg { route, speed: order.speed }])
   @last_id
 }
 
@@ -291,32 +291,45 @@ fn Stage.check_path(self, path: Path) fails Refusal {
   }
 }
 
-fn Stage.push(edit self, take route: Course, speed: StepsPerSecond, has_id: Bool = true) {
-  proved require @homing is not :homing
-    and route.path.start() == @planner.destination()
-    and is_safe(route.path, @machine, @clamps)
-    and speed <= @machine.max_speed
+// A move that's ready to be queued.
+data Leg { route: Course, speed: StepsPerSecond }
 
-  proof if @last_course is some(before) {
-    machine.any_corner_allows_a_crawl(@machine, before, route)
+spec fn Leg.is_allowed(self, machine: Machine, clamps: [Clamp]) -> Bool {
+  @speed <= machine.max_speed and is_safe(@route.path, machine, clamps)
+}
+
+// Whether the legs are allowed, and lead on from `start` without a gap.
+spec fn can_take(legs: [Leg], start: Point, machine: Machine, clamps: [Clamp]) -> Bool {
+  every i, leg in legs {
+    leg.is_allowed(machine, clamps)
+      and leg.route.path.start() == if i == 0 { start } else { legs[i - 1].route.path.end() }
+  }
+}
+
+fn Stage.push(edit self, legs: [Leg], has_ids: Bool = true) {
+  proved require @homing is not :homing
+    and can_take(legs, @planner.destination(), @machine, @clamps)
+
+  var moves = List<Move>()
+  for leg in legs {
+    if has_ids { @last_id += 1 }
+    moves.push(leg.as_move(if has_ids { @last_id } else { none }, @last_course, @machine))
+    @last_course = leg.route
   }
 
-  if has_id { @last_id += 1 }
-  @planner.append([
-    Move {
-      id: if has_id { @last_id } else { none },
-      path: route.path,
-      top_speed: @machine.top_speed(route, speed),
-      corner_speed: if @last_course is some(before) {
-        @machine.corner_speed(before, route)
-      } else {
-        0
-      },
-      course: proof_only(route),
-    },
-  ])
+  @planner.append(moves)
+}
 
-  @last_course = route
+fn Leg.as_move(self, id: Int?, before: Course?, machine: Machine) -> Move {
+  proof if before is some(route) { any_corner_allows_a_crawl(machine, route, @route) }
+
+  Move {
+    id,
+    path: @route.path,
+    top_speed: machine.top_speed(@route, @speed),
+    corner_speed: if before is some(route) { machine.corner_speed(route, @route) } else { 0 },
+    course: proof_only(@route),
+  }
 }
 
 // A clamp can't be put where the stage is, or across any part of a move that hasn't finished.

@@ -522,7 +522,7 @@ fn run_random_session(machine: Machine, edit rng: random.Rng) {
   var stage = homed_at(at(inset, inset, machine.travel.z - scaled(10_000, machine)), machine)
   var observer = Observer(stage)
   for turn in 0..80 {
-    match rng.below(20) {
+    match rng.below(21) {
       0 => stage.pause()
       1 => stage.stop()
       2..=4 => stage.resume() catch _ {}
@@ -533,6 +533,12 @@ fn run_random_session(machine: Machine, edit rng: random.Rng) {
         observer.clamps["c{turn}"] = Region.spanning(corner, opposite)
       }
       6..=10 => for _ in 0..rng.below(500) { observer.watch_tick(edit stage) }
+      20 => {
+        orders = any_job_orders(edit rng, machine)
+        origin = observer.destination()
+        (first, _) = stage.run_job(job_of(orders, machine)) catch _ { continue }
+        for i, order in orders { observer.await_move(first + i, shifted(order, origin)) }
+      }
       else => observer.send(edit stage, any_order(edit rng, observer.destination(), machine))
     }
   }
@@ -565,6 +571,14 @@ fn job_of(orders: [Order], machine: Machine = standard) -> Job {
   store.create("job", orders.size)
   for order in orders { _ = store.add("job", order, machine) }
   store.find("job")
+}
+
+fn Stage.run_job(edit self, job: Job, from: Point? = none) -> ignorable (Int, Int) {
+  @start_run(@prepare_run(job, from)) else panic("nothing changed in between")
+}
+
+fn jogs(count: Int, offset: Point) -> Job {
+  job_of(List.filled(count, Order { shape: :jog(offset), speed: 100_000 }))
 }
 
 // The order that a caller would work out by hand, for a copy that's `by` away.
@@ -616,15 +630,17 @@ test "each move of a job gets the verdict that it would get singly" (seed: u32) 
   stage = any_clamped_stage(edit rng, machine)
   (job, origin) = (job_of(orders, machine), stage.planner.destination())
   verdict = "ok {stage.check_job(job, origin)}" catch refusal { refusal_reply(refusal) }
-  var singly = copy stage
+  var singly = copy stage, as_job = copy stage
   for index, order in orders {
     _ = singly.queue(shifted(order, origin)) catch refusal {
       expect verdict == refusal_reply(:in_move(index + 1, refusal))
+      expect ("{as_job.run_job(job)}" catch reason { refusal_reply(reason) }) == verdict
       return
     }
   }
 
   expect verdict == "ok {singly.planner.destination()}"
+  expect as_job.run_job(job) == (stage.last_id + 1, singly.last_id)
 }
 
 test "a job's arc is out of travel if its center or its curve is too far out" {
@@ -636,4 +652,95 @@ test "a job's arc is out of travel if its center or its curve is too far out" {
 
   circle = job_of([Order { shape: turning(:clockwise, at(0, 0, 0), center), speed: 1 }])
   expect stage.check_job(circle, at(0, 0, 0)) fails :in_move(1, :out_of_travel)
+}
+
+test "the stage moves into, through and out of a job just as it does singly" (seed: u32) {
+  var rng = random.new(seed)
+  machine = each(machines)
+  var singly = any_clamped_stage(edit rng, machine), as_job = copy singly
+  for _ in 0..8 {
+    orders = any_job_orders(edit rng, machine)
+    origin = singly.planner.destination()
+    as_job.run_job(job_of(orders, machine)) catch _ { continue }
+    for order in orders { _ = singly.queue(shifted(order, origin)) }
+
+    next = any_order(edit rng, singly.planner.destination(), machine)
+    expect (as_job.queue(next) catch _ { 0 }) == (singly.queue(next) catch _ { 0 })
+    for _ in 0..rng.below(1000) {
+      expect as_job.tick() == singly.tick() and as_job.planner.speed == singly.planner.speed
+      expect as_job.planner.position() == singly.planner.position()
+    }
+  }
+
+  expect as_job.run() == singly.run()
+}
+
+test "a run with several faults is refused for the first" {
+  var stage = Stage(standard, standard.home())
+  (long, elsewhere) = (jogs(50_000, at(0, 0, 1)), at(1, 1, 1))
+  stage.stop()
+  expect stage.run_job(long, elsewhere) fails :stopped
+  stage.resume()
+  _ = stage.home()
+  expect stage.run_job(long, elsewhere) fails :not_homed
+  _ = stage.run()
+  stage.go(:jog(at(0, 0, -7)))
+  expect stage.run_job(long, elsewhere) fails :wrong_start
+  expect stage.run_job(long, at(0, 0, 49_993)) fails :queue_full
+  _ = stage.run()
+  expect stage.run_job(long) fails :in_move(8, :out_of_travel)
+}
+
+test "jobs may fill the queue to 50,000, and single moves only to 1,000" {
+  var stage = homed_at(at(0, 0, 0))
+  expect stage.run_job(jogs(999, at(1, 0, 0))) == (3, 1001)
+  expect stage.go(:jog(at(1, 0, 0))) == 1002
+  expect stage.go(:jog(at(1, 0, 0))) fails :queue_full
+  expect stage.run_job(jogs(49_000, at(1, 0, 0))) == (1003, 50_002)
+  expect stage.run_job(jogs(1, at(1, 0, 0))) fails :queue_full
+}
+
+test "a run isn't queued if the stage has changed under its check" {
+  var stage = homed_at(at(0, 0, 0))
+  stage.go(:jog(at(0, 9000, 0)))
+  run = stage.prepare_run(jogs(2, at(100, 0, 0)), from: none)
+  stage.run_for(50)
+  match each(0..3) {
+    0 => stage.clamp("pin", at(150, 9000, 0), at(150, 9000, 0))
+    1 => _ = stage.go(:jog(at(0, 1, 0)))
+    else => {
+      stage.stop()
+      expect stage.start_run(run) fails :stopped
+      _ = stage.run()
+      stage.resume()
+    }
+  }
+
+  last_id = stage.last_id
+  expect stage.start_run(run) is none and stage.last_id == last_id
+}
+
+test "a run is still queued if the stage has only moved on or paused" {
+  var stage = homed_at(at(0, 0, 0))
+  stage.go(:jog(at(0, 9000, 0)))
+  run = stage.prepare_run(jogs(2, at(100, 0, 0)), from: none)
+  stage.run_for(each(50, 1000))
+  stage.pause()
+  expect stage.start_run(run) == (4, 5) and stage.planner.destination() == at(200, 9000, 0)
+}
+
+test "the longest job keeps to the acceleration limit, to its end or to a stop" {
+  var stage = homed_at(at(8000, 30_000, 5000))
+  stage.run_job(jogs(50_000, at(5, 0, 0)))
+  var observer = Observer(stage, has_corners: false)
+  for id in 3..=50_002 {
+    observer.await_move(id, Order { shape: :jog(at(5, 0, 0)), speed: 100_000 })
+  }
+
+  for _ in 0..500 { observer.watch_tick(edit stage) }
+  expect stage.planner.speed == 100_000_000
+  if each(false, true) { stage.stop() } else { stage.pause() }
+  for _ in 0..300 { observer.watch_tick(edit stage) }
+  expect stage.is_at_rest()
+  observer.watch_to_the_end(edit stage)
 }
