@@ -34,7 +34,7 @@
 - When the stage carries speed into the next move, it passes through a move's last step between two milliseconds, so a poll may never show that step.
 - An arc's two radii may differ by up to 3 steps, and neither may be 0. That lowers the speed that its curve allows, by under 1% on an arc of 300 steps or more, and by a quarter at most. Two different ends on one spoke from the center are refused, since they could mean no turn or a whole one.
 - Homing runs at half of `--max-speed`, and is checked against the clamps from where the simulated table really is. A stage whose homing is canceled isn't homed, even if it was before.
-- `check` goes by the job and the clamps as they were when it began. A `run` that's overtaken by a stop is refused as `stopped`, or is checked again from where the stage came to rest if it has been resumed by then.
+- `check` goes by the job and the clamps as they were when it began. A `run` is refused as `stopped` if a stop cancels moves during its check, even if the stage has been resumed by then, since the queue no longer ends where the job was to start.
 - A job's arc that ends within ±10,000,000 is stored however far it bulges. `check` and `run` refuse it.
 - Moves can be queued during a pause. They carry on if the caller who sent them disconnects.
 - A move that ends while the stage is braking for a stop is reported as done.

@@ -1,5 +1,6 @@
 // The one stage that all callers share, kept in step with the clock.
 import cores
+import semaphore { Semaphore }
 import shared_state { SharedState, Tx, Visitor }
 import tasks
 import server/listener
@@ -15,6 +16,9 @@ const stage_changed = tasks.Notify.new()
 pub const move_ended = tasks.Notify.new()
 
 pub shared port Shared = SharedState<Controller>
+
+// Commands that could spoil a slow check take turns with it. This has one permit.
+pub shared port Turns = Semaphore
 
 // Each change copies the stage, which is quick since its queue is frozen.
 pub type Controller {
@@ -69,6 +73,17 @@ pub fn check_job(name: Str, origin: Point) -> Point {
   job = Jobs.find(name)
   stage = observe(now => now.stage)
   compute(() => stage.check_job(job, origin))
+}
+
+// Queues the whole job, and returns its first and last ids. Call it in a turn.
+pub fn run_job(name: Str, from: Point?) -> (Int, Int) {
+  job = Jobs.find(name)
+  before = observe(now => now.stage)
+  run = compute(() => before.prepare_run(job, from))
+
+  // Only a stop can spoil the check during a turn. The job mustn't start from wherever that left
+  // the stage, even if it has been resumed.
+  command(stage => stage.start_run(run)) else fail Refusal.stopped
 }
 
 // Does slow work on another thread. A shutdown abandons it, or the stage would move on until it

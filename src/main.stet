@@ -1,9 +1,10 @@
 // Starts the server. README.md describes its options and its protocol.
 import cli
 import net
+import semaphore { Semaphore }
 import tasks
 import server/listener
-import ./controller { Shared }
+import ./controller { Shared, Turns }
 import ./jobs { Jobs, JobStore }
 import ./machine {
   can_reverse_at_a_crawl, Machine, standard, StepsPerSecond, StepsPerSecondSquared, Travel,
@@ -34,7 +35,7 @@ fn main() {
     fail cli.invalid("stage", "--start is outside --travel")
   }
 
-  with Shared = controller.new(Stage(machine, position)), Jobs = JobStore() {
+  with Shared = controller.new(Stage(machine, position)), Jobs = JobStore(), Turns = Semaphore(1) {
     has_listened = listener.serve(
       listen.host,
       listen.port,

@@ -24,6 +24,7 @@ pub type Command =
   | jobs
   | forget(name: Text)
   | check(name: Text, origin: Point)
+  | run(name: Text, from: Point?)
 
 pub type BadLine = unknown_command | usage(Text)
 
@@ -50,6 +51,7 @@ const usages: List<Text> = [
   "jobs",
   "forget NAME",
   "check NAME X,Y,Z",
+  "run NAME [from X,Y,Z]",
 ]
 
 pub fn parse(line: Str) -> Command fails BadLine {
@@ -80,6 +82,8 @@ fn read_command(words: [Str]) -> Command? {
     ["jobs"] => :jobs
     ["forget", name] => :forget(try read_name(name))
     ["check", name, origin] => :check(try read_name(name), try Point.read(origin))
+    ["run", name] => :run(try read_name(name), none)
+    ["run", name, "from", from] => :run(try read_name(name), try Point.read(from))
     else => :move(try read_move(words))
   }
 }

@@ -1,8 +1,9 @@
 // Handles one connection: it reads each line, runs it, and sends the reply.
 import net
+import semaphore
 import tasks
 import server/listener
-import ./controller
+import ./controller { Turns }
 import ./jobs { Jobs }
 import ./protocol { Command }
 import ./stage { Refusal, Stage }
@@ -43,8 +44,8 @@ pub fn handle_connection(edit connection: listener.Connection) {
     }
 
     // Earlier replies mustn't wait for a slow one.
-    if command is :check(..) { connection.flush() }
-    reply = session.run(command) catch problem {
+    if may_be_slow(command) { connection.flush() }
+    reply = session.run_in_turn(command) catch problem {
       match problem {
         Refusal(refusal) => protocol.refusal_reply(refusal)
         tasks.CancelReason(_) => return  // The server is shutting down.
@@ -67,6 +68,25 @@ fn Session.take_news(edit self) -> Text? {
   }
 
   news
+}
+
+// These change what a slow check goes by: the queue's end, the clamps or the job. So does a stop,
+// but that mustn't wait.
+fn takes_a_turn(command: Command) -> Bool {
+  match command {
+    :home | :move(_) | :run(..) | :clamp(_) | :unclamp(_) | :forget(_) => true
+    :pause | :resume | :stop | :job(..) | :add(..) => false
+    :limits | :status | :clamps | :watch | :outcome(_) | :jobs | :check(..) => false
+  }
+}
+
+fn may_be_slow(command: Command) -> Bool {
+  command is :check(..) | :run(..) or (takes_a_turn(command) and not Turns.is_idle())
+}
+
+fn Session.run_in_turn(edit self, command: Command) -> Text {
+  if not takes_a_turn(command) { return @run(command) }
+  semaphore.with_permit(Turns, () => @run(command))
 }
 
 fn Session.run(edit self, command: Command) -> Text {
@@ -93,6 +113,10 @@ fn Session.run(edit self, command: Command) -> Text {
       "ok"
     }
     :check(name, origin) => "ok {controller.check_job(name, origin)}"
+    :run(name, from) => {
+      (first, last) = controller.run_job(name, from)
+      "ok {first} {last}"
+    }
     :watch => {
       if @last_sent is none {
         @last_sent = controller.observe(now => now.history.last_ended)
