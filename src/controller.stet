@@ -8,7 +8,7 @@ import ./history { History }
 import ./jobs { Jobs }
 import ./machine { Machine }
 import ./space { Point }
-import ./stage { Refusal, Report, Stage }
+import ./stage { Clamp, Refusal, Report, Stage }
 
 // How often a moving stage is brought up to date, if no caller does that sooner.
 const update_interval = 5ms
@@ -84,6 +84,15 @@ pub fn run_job(name: Str, from: Point?) -> (Int, Int) {
   // Only a stop can spoil the check during a turn. The job mustn't start from wherever that left
   // the stage, even if it has been resumed.
   command(stage => stage.start_run(run)) else fail Refusal.stopped
+}
+
+// Checks the clamp against the queue a little at a time, and adds it. Call it in a turn.
+pub fn add_clamp(clamp: Clamp) {
+  while not command(stage => stage.survey_for_clamp(clamp.region)) {
+    if not tasks.yield_now() or listener.is_draining() { fail tasks.CancelReason.shutdown }
+  }
+
+  command(stage => stage.add_clamp(clamp))
 }
 
 // Does slow work on another thread. A shutdown abandons it, or the stage would move on until it

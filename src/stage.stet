@@ -55,6 +55,12 @@ pub type Mode = running | paused | stopped
 pub const max_queued_moves = 1000
 pub const max_clamps = 256
 
+// The last `count` moves in the queue are known to miss the region.
+data Survey { region: Region, count: Size }
+
+// Few enough to take some milliseconds, however near to the region they all come.
+const moves_per_survey = 250
+
 pub type Stage {
   pub readonly machine: Machine,
   pub readonly planner: Planner,
@@ -63,6 +69,7 @@ pub type Stage {
   pub readonly mode: Mode = :running,
   pub readonly last_id: Int = 0,  // Moves are numbered from 1.
   last_course: Course? = none,
+  survey: Survey? = none,
 }
   claim 5 * @planner.acceleration <= 4 * @machine.acceleration
   claim is_free(@planner.origin, @machine, @clamps)
@@ -71,6 +78,12 @@ pub type Stage {
   claim every move in @planner.moves() { move.top_speed <= @machine.max_speed * 1000 }
   claim if @planner.moves().last() is some(move) {
     @last_course is some(course) and identical(course, move.course)
+  }
+
+  claim if @survey is some(known) {
+    every i, move in @planner.moves() {
+      i + known.count < @planner.moves().size or move.path.never_enters(known.region)
+    }
   }
 
   claim every i, id in ids_of(@planner.moves()) { id == @last_ended() + 1 + i }
@@ -318,6 +331,7 @@ fn Stage.push(edit self, legs: [Leg], has_ids: Bool = true) {
   }
 
   @planner.append(moves)
+  @survey = none
 }
 
 fn Leg.as_move(self, id: Int?, before: Course?, machine: Machine) -> Move {
@@ -339,11 +353,34 @@ pub fn Stage.add_clamp(edit self, take clamp: Clamp) fails Refusal {
   if @clamps.any(other => other.name == clamp.name) { fail :name_taken }
   if @clamps.size >= max_clamps { fail :too_many_clamps }
   if clamp.region.contains(@planner.origin) { fail :in_the_way }
-  for move in @planner.moves() {
+  for move in reverse @planner.moves()[..@count_unsurveyed(clamp.region)] {
     if move.path.touches(clamp.region) { fail :in_the_way }
   }
 
   @clamps.push(clamp)
+}
+
+// Checking a clamp against a long queue can take seconds, so this does a little of that in advance.
+// It returns true once `add_clamp` would be quick. It works back from the end of the queue, since
+// moves leave from the front meanwhile.
+pub fn Stage.survey_for_clamp(edit self, region: Region) -> Bool {
+  claim identical(self, Stage { ..old self, survey: @survey })
+
+  var left = @count_unsurveyed(region)
+  goal = max(left - moves_per_survey, 0)
+  while left > goal and not @planner.moves()[left - 1].path.touches(region) { left -= 1 }
+  @survey = Survey { region, count: @planner.moves().size - left }
+  left == 0 or left > goal
+}
+
+// How many moves at the front of the queue aren't yet known to miss the region.
+fn Stage.count_unsurveyed(self, region: Region) -> Size {
+  queued = @planner.moves().size
+  if @survey is some(known) and known.region == region {
+    max(queued - known.count, 0)
+  } else {
+    queued
+  }
 }
 
 pub fn Stage.remove_clamp(edit self, name: Str) fails Refusal {

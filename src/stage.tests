@@ -744,3 +744,35 @@ test "the longest job keeps to the acceleration limit, to its end or to a stop" 
   expect stage.is_at_rest()
   observer.watch_to_the_end(edit stage)
 }
+
+// Of the 1,000 moves, just one passes the pin, unless it's at 10,005.
+test "surveying for a clamp doesn't change its verdict, while the stage moves on" {
+  var stage = homed_at(at(0, 0, 0))
+  stage.run_job(jogs(1000, at(10, 0, 0)))
+  x = each(5, 2495, 2505, 7495, 7505, 9995, 10_005)
+  pin = Region.spanning(at(x, 0, 0), at(x, 0, 0))
+  ticks = each(0, 30, 200)
+  for _ in 0..each(1..=4) {
+    _ = stage.survey_for_clamp(pin)
+    stage.run_for(ticks)
+  }
+
+  // The move that's under way counts from its start.
+  if stage.planner.origin.x < x < 10_000 {
+    expect stage.add_clamp(Clamp { name: "pin", region: pin }) fails :in_the_way
+  } else {
+    stage.add_clamp(Clamp { name: "pin", region: pin })
+  }
+}
+
+test "a survey ends, and says nothing of other regions or of later moves" {
+  var stage = homed_at(at(0, 0, 0))
+  stage.run_job(jogs(600, at(10, 0, 0)))
+  beyond = at(6005, 0, 0)
+  region = Region.spanning(beyond, beyond)
+  expect List.filled_by(3, _ => stage.survey_for_clamp(region)) == [false, false, true]
+  expect stage.clamp("pin", at(55, 0, 0), at(55, 0, 0)) fails :in_the_way
+  stage.go(:jog(at(10, 0, 0)))
+  expect stage.clamp("pin", beyond, beyond) fails :in_the_way
+  expect stage.survey_for_clamp(region)
+}

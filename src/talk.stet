@@ -81,7 +81,7 @@ fn takes_a_turn(command: Command) -> Bool {
 }
 
 fn may_be_slow(command: Command) -> Bool {
-  command is :check(..) | :run(..) or (takes_a_turn(command) and not Turns.is_idle())
+  command is :check(..) | :run(..) | :clamp(_) or (takes_a_turn(command) and not Turns.is_idle())
 }
 
 fn Session.run_in_turn(edit self, command: Command) -> Text {
@@ -98,7 +98,10 @@ fn Session.run(edit self, command: Command) -> Text {
     :pause => acknowledge(stage => stage.pause())
     :resume => acknowledge(stage => stage.resume())
     :stop => acknowledge(stage => stage.stop())
-    :clamp(clamp) => acknowledge(stage => stage.add_clamp(clamp))
+    :clamp(clamp) => {
+      controller.add_clamp(clamp)
+      "ok"
+    }
     :unclamp(name) => acknowledge(stage => stage.remove_clamp(name))
     :clamps => controller.observe(now => protocol.clamps_reply(now.stage.clamps))
     :outcome(id) => controller.observe(now => protocol.outcome_reply(now, id))
