@@ -10,6 +10,7 @@ import ./stage { Refusal, Stage }
 
 const max_line_size = 1024
 const max_reports_per_send = 256
+const fell_behind = "error fell-behind\n"
 
 pub const options: listener.Options = listener.Options {
   idle_timeout: 10m,
@@ -24,7 +25,7 @@ type Session { last_sent: Int? = none }
 pub fn handle_connection(edit connection: listener.Connection) {
   var session = Session {}
   loop {
-    news = session.take_news() else return connection.send("error fell-behind\n")
+    news = session.take_news() else return connection.send(fell_behind)
     connection.send(news)
 
     // A watcher may only listen. TCP keepalive drops a dead one.
@@ -41,6 +42,11 @@ pub fn handle_connection(edit connection: listener.Connection) {
       // The caller may be speaking another protocol, so its later lines mustn't move the stage.
       if problem is :unknown_command { return }
       continue
+    }
+
+    // A few runs make more reports than the history keeps, so a watcher catches up before each.
+    while command is :run(..) and session.has_news() {
+      connection.send(session.take_news() else return connection.send(fell_behind))
     }
 
     // Earlier replies mustn't wait for a slow one.

@@ -152,6 +152,21 @@ def clamp_during_check(job, operator):
     ]
 
 
+def watcher_runs_jobs_in_a_burst(job):
+    """Each move goes nowhere, so three runs make more reports than a watcher may be behind by."""
+    job.stop_and_go_to("0,0,0")
+    job.store("still", "jog 0,0,0 1000")
+    job.store("few", RING, count=1000)  # Checking it gives each run the time to end.
+    ended = int(job.status()["ended"])
+    watcher = Caller()
+    watcher.expect("watch", "ok")
+    watcher.send(*["run still", "check few 0,100000,0"] * 3)
+    for id in range(ended + 1, ended + 1 + 3 * LARGEST):
+        while (line := watcher.receive()).startswith("ok "):
+            pass
+        assert line == f"done {id} 0,0,0", line
+
+
 def peak_megabytes(server):
     with open(f"/proc/{server.pid}/status") as status:
         return next(int(line.split()[1]) for line in status if line.startswith("VmHWM")) / 1000
@@ -185,6 +200,7 @@ def main():
         slow_checks_hold_nobody_up(job, operator)
         stop_during_check(job, operator)
         clamp_during_check(job, operator)
+        watcher_runs_jobs_in_a_burst(job)
         assert peak_megabytes(server) < 500
         shutdown_during_check(job, server)
     finally:
