@@ -68,11 +68,11 @@ pub fn command<R: Owned>(apply: pure fn(edit Stage) -> R fails Refusal uses noth
   })
 }
 
-// Returns where the job would end. It's checked on a copy of the stage, and holds nobody up.
+// Returns where the job would end. It copies just what it needs, since a queue can be large.
 pub fn check_job(name: Str, origin: Point) -> Point {
   job = Jobs.find(name)
-  stage = observe(now => now.stage)
-  compute(() => stage.check_job(job, origin))
+  (limits, clamps) = observe(now => (now.stage.machine, now.stage.clamps))
+  compute(() => stage.check_job(job, origin, limits, clamps))
 }
 
 // Queues the whole job, and returns its first and last ids. Call it in a turn.

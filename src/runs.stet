@@ -23,12 +23,16 @@ spec fn Leg.carries_out(self, move: StoredMove, origin: Point) -> Bool {
 }
 
 // Tries the job with its 0,0,0 on `origin`, and returns where it would end.
-pub fn Stage.check_job(self, job: Job, origin: Point) -> Point fails Refusal {
+pub fn check_job(job: Job, origin: Point, machine: Machine, clamps: [Clamp]) -> Point
+    fails Refusal {
   claim if succeeds { job.end().is_measured_from(origin, result) }
 
   var here = origin
   for index, move in job.moves {
-    leg = @leg_for(move, origin, here) catch refusal { fail :in_move(index + 1, refusal) }
+    leg = leg_for(move, origin, here, machine, clamps) catch refusal {
+      fail :in_move(index + 1, refusal)
+    }
+
     here = leg.route.path.end()
   }
 
@@ -45,7 +49,10 @@ pub fn Stage.prepare_run(self, job: Job, from: Point?) -> Run fails Refusal {
   origin = @planner.destination()
   var legs = List<Leg>(), here = origin
   for index, move in job.moves {
-    leg = @leg_for(move, origin, here) catch refusal { fail :in_move(index + 1, refusal) }
+    leg = leg_for(move, origin, here, @machine, @clamps) catch refusal {
+      fail :in_move(index + 1, refusal)
+    }
+
     here = leg.route.path.end()
     legs.push(leg)
   }
@@ -94,16 +101,17 @@ fn Stage.check_can_run(self, count: Size, from: Point?) fails Refusal {
 }
 
 // Works out a job's move as if it had been sent singly, with the queue ending on `start`.
-fn Stage.leg_for(self, move: StoredMove, origin: Point, start: Point) -> Leg fails Refusal {
+fn leg_for(move: StoredMove, origin: Point, start: Point, machine: Machine, clamps: [Clamp]) -> Leg
+    fails Refusal {
   claim if succeeds {
     result.route.path.start() == start
-      and result.is_allowed(@machine, @clamps)
+      and result.is_allowed(machine, clamps)
       and result.carries_out(move, origin)
   }
 
   order = Order { shape: move.shape_at(origin) else fail :out_of_travel, speed: move.speed }
-  order.check_terms(start, @machine)
+  order.check_terms(start, machine)
   route = order.shape.course_from(start)
-  @check_path(route.path)
+  check_path(route.path, machine, clamps)
   Leg { route, speed: order.speed }
 }

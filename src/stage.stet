@@ -189,8 +189,8 @@ pub fn Stage.home(edit self) -> Int fails Refusal {
   above = Point { ..here, z: @machine.home().z }
   lift = course.line(here, above)
   traverse = course.line(above, @machine.home())
-  @check_path(lift.path)
-  @check_path(traverse.path)
+  check_path(lift.path, @machine, @clamps)
+  check_path(traverse.path, @machine, @clamps)
 
   @push([Leg { route: lift, speed: @machine.homing_speed() }], has_ids: false)
   @push([Leg { route: traverse, speed: @machine.homing_speed() }])
@@ -226,7 +226,7 @@ pub fn Stage.queue(edit self, order: Order) -> Int fails Refusal {
   order.check_terms(start, @machine)
   if @planner.moves().size >= max_queued_moves { fail :queue_full }
   route = order.shape.course_from(start)
-  @check_path(route.path)
+  check_path(route.path, @machine, @clamps)
 
   @push([Leg { route, speed: order.speed }])
   @last_id
@@ -292,14 +292,14 @@ fn Shape.course_from(self, start: Point) -> Course fails Refusal {
   }
 }
 
-fn Stage.check_path(self, path: Path) fails Refusal {
-  claim if succeeds { is_safe(path, @machine, @clamps) }
-  claim if path.is_one_segment() and is_free_between(path.start(), path.end(), @machine, @clamps) {
+fn check_path(path: Path, machine: Machine, clamps: [Clamp]) fails Refusal {
+  claim if succeeds { is_safe(path, machine, clamps) }
+  claim if path.is_one_segment() and is_free_between(path.start(), path.end(), machine, clamps) {
     succeeds
   }
 
-  if not path.is_inside(@machine.workspace()) { fail :out_of_travel }
-  for clamp in @clamps {
+  if not path.is_inside(machine.workspace()) { fail :out_of_travel }
+  for clamp in clamps {
     if path.touches(clamp.region) { fail :crosses_clamp(clamp.name) }
   }
 }

@@ -573,6 +573,8 @@ fn job_of(orders: [Order], machine: Machine = standard) -> Job {
   store.find("job")
 }
 
+fn Stage.check(self, job: Job, origin: Point) -> Point { check_job(job, origin, @machine, @clamps) }
+
 fn Stage.run_job(edit self, job: Job, from: Point? = none) -> ignorable (Int, Int) {
   @start_run(@prepare_run(job, from)) else panic("nothing changed in between")
 }
@@ -629,7 +631,7 @@ test "each move of a job gets the verdict that it would get singly" (seed: u32) 
   orders = any_job_orders(edit rng, machine)
   stage = any_clamped_stage(edit rng, machine)
   (job, origin) = (job_of(orders, machine), stage.planner.destination())
-  verdict = "ok {stage.check_job(job, origin)}" catch refusal { refusal_reply(refusal) }
+  verdict = "ok {stage.check(job, origin)}" catch refusal { refusal_reply(refusal) }
   var singly = copy stage, as_job = copy stage
   for index, order in orders {
     _ = singly.queue(shifted(order, origin)) catch refusal {
@@ -647,11 +649,11 @@ test "a job's arc is out of travel if its center or its curve is too far out" {
   stage = homed_at(at(0, 0, 0))
   center = at(space.max_coordinate, 0, 0)
   sliver = job_of([Order { shape: turning(:clockwise, at(0, 9, 0), center), speed: 1 }])
-  expect stage.check_job(sliver, at(0, 0, 0)) == at(0, 9, 0)
-  expect stage.check_job(sliver, at(1, 0, 0)) fails :in_move(1, :out_of_travel)
+  expect stage.check(sliver, at(0, 0, 0)) == at(0, 9, 0)
+  expect stage.check(sliver, at(1, 0, 0)) fails :in_move(1, :out_of_travel)
 
   circle = job_of([Order { shape: turning(:clockwise, at(0, 0, 0), center), speed: 1 }])
-  expect stage.check_job(circle, at(0, 0, 0)) fails :in_move(1, :out_of_travel)
+  expect stage.check(circle, at(0, 0, 0)) fails :in_move(1, :out_of_travel)
 }
 
 test "the stage moves into, through and out of a job just as it does singly" (seed: u32) {
