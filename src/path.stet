@@ -95,7 +95,13 @@ fn Path.segment_count(self) -> Int { @chain.segment_count }
 
 fn Path.vertex(self, index: Int) -> Vertex {
   require 0 <= index <= @segment_count()
+  claim never panics
+  claim @chain.vertex(index) == result
 
+  prove @chain.is_bounded_by(
+    @stretches[min(index, @segment_count() - 1) / segments_per_stretch],
+    min(index, @segment_count() - 1) / segments_per_stretch,
+  )
   @chain.vertex(index) else panic("a path is only made from a chain that's on the grid")
 }
 
@@ -167,7 +173,17 @@ pub fn Path.touches(self, region: Region) -> Bool {
   claim if @is_one_segment() and region.is_clear_of_box(@start(), @end()) { not result }
 
   for stretch, bounds in @stretches {
+    invariant every index in 0..@segment_count() {
+      index >= stretch * segments_per_stretch or not @segment(index).touches(region)
+    }
+
     if bounds.is_near(region) and @stretch_touches(stretch, region) { return true }
+    prove every index in 0..@segment_count() {
+      index / segments_per_stretch != stretch or not @segment(index).touches(region)
+    } by {
+      segment_is_bounded(self, index)
+      segment.is_near_if_touched(@segment(index), bounds, region)
+    }
   }
 
   prove every distance in 0..=@length { not region.contains(@step_at(distance)) } by {
@@ -182,11 +198,18 @@ pub fn Path.touches(self, region: Region) -> Bool {
 
 fn Path.stretch_touches(self, stretch: Int, region: Region) -> Bool {
   require 0 <= stretch < @chain.stretch_count()
+  claim result == any index in 0..@segment_count() {
+    index / segments_per_stretch == stretch and @segment(index).touches(region)
+  }
 
   (first, last) = @chain.ends_of(stretch)
   var from = @vertex(first)
   for index in first..last {
+    invariant from == @vertex(index)
+    invariant every earlier in first..index { not @segment(earlier).touches(region) }
+
     to = @vertex(index + 1)
+    prove @segment(index) == Segment { from, to }
     if (Segment { from, to }).touches(region) { return true }
     from = to
   }
@@ -198,7 +221,28 @@ pub fn Path.is_inside(self, region: Region) -> Bool {
   claim if result { @never_leaves(region) }
   claim if @is_one_segment() and region.contains(@start()) and region.contains(@end()) { result }
 
-  @stretches.all(bounds => bounds.is_inside(region))
+  if not @stretches.all(bounds => bounds.is_inside(region)) { return false }
+  prove every distance in 0..=@length { region.contains(@step_at(distance)) } by {
+    (index, fraction) = @locate(distance)
+    segment_is_bounded(self, index)
+    segment.stays_in_bounds(
+      @segment(index),
+      @stretches[index / segments_per_stretch],
+      region,
+      fraction,
+    )
+  }
+
+  true
+}
+
+proof fn segment_is_bounded(path: Path, index: Int) {
+  require 0 <= index < path.segment_count()
+
+  spec stretch = index / segments_per_stretch
+  claim stretch < path.stretches.size and path.stretches[stretch].surrounds(path.segment(index))
+
+  prove path.chain.is_bounded_by(path.stretches[stretch], stretch)
 }
 
 proof fn one_segment_is_straight(path: Path, from: Point, to: Point) {

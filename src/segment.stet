@@ -144,6 +144,10 @@ pub spec fn Bounds.holds(self, vertex: Vertex) -> Bool {
   @low.x <= vertex.x <= @high.x and @low.y <= vertex.y <= @high.y and @low.z <= vertex.z <= @high.z
 }
 
+pub spec fn Bounds.surrounds(self, segment: Segment) -> Bool {
+  @holds(segment.from) and @holds(segment.to)
+}
+
 pub fn Bounds.is_inside(self, region: Region) -> Bool {
   region.contains(@low.step()) and region.contains(@high.step())
 }
@@ -153,6 +157,15 @@ pub fn Bounds.is_near(self, region: Region) -> Bool {
   overlap(@low.x, @high.x, region.low.x, region.high.x).is_on_segment()
     and overlap(@low.y, @high.y, region.low.y, region.high.y).is_on_segment()
     and overlap(@low.z, @high.z, region.low.z, region.high.z).is_on_segment()
+}
+
+pub proof fn is_near_if_touched(segment: Segment, bounds: Bounds, region: Region) {
+  claim if bounds.surrounds(segment) and segment.touches(region) { bounds.is_near(region) }
+}
+
+pub proof fn stays_in_bounds(segment: Segment, bounds: Bounds, region: Region, fraction: Fraction) {
+  require bounds.surrounds(segment) and bounds.is_inside(region)
+  claim region.contains(segment.step_at(fraction))
 }
 
 // `touches` misses no step that the stage could be on.

@@ -135,11 +135,22 @@ spec fn is_safe(path: Path, machine: Machine, clamps: [Clamp]) -> Bool {
 // before it.
 spec fn suits_motors(moves: [Move], machine: Machine) -> Bool {
   every i, move in moves {
-    identical(move.path, move.course.path)
-      and every speed in 0..=move.top_speed { machine.can_follow(move.course, speed) }
-      and (i == 0 or every speed in 0..=max(move.corner_speed, machine.acceleration) {
-        machine.can_turn(moves[i - 1].course, move.course, speed)
-      })
+    suits_path(move, machine) and (i == 0 or suits_corner(moves[i - 1].course, move, machine))
+  }
+}
+
+spec fn suits_path(move: Move, machine: Machine) -> Bool {
+  opaque
+
+  identical(move.path, move.course.path)
+    and every speed in 0..=move.top_speed { machine.can_follow(move.course, speed) }
+}
+
+spec fn suits_corner(before: Course, move: Move, machine: Machine) -> Bool {
+  opaque
+
+  every speed in 0..=max(move.corner_speed, machine.acceleration) {
+    machine.can_turn(before, move.course, speed)
   }
 }
 
@@ -323,18 +334,45 @@ fn Stage.push(edit self, legs: [Leg], has_ids: Bool = true) {
   proved require @homing is not :homing
     and can_take(legs, @planner.destination(), @machine, @clamps)
 
-  var moves = List<Move>()
-  for leg in legs {
-    if has_ids { @last_id += 1 }
-    moves.push(leg.as_move(if has_ids { @last_id } else { none }, @last_course, @machine))
-    @last_course = leg.route
+  moves = List.filled_by(
+    legs.size,
+    i => legs[i].as_move(
+      id: if has_ids { @last_id + 1 + i } else { none },
+      before: if i == 0 { @last_course } else { legs[i - 1].route },
+      @machine,
+    ),
+  )
+
+  prove every i, move in moves {
+    identical(move.course, legs[i].route) and identical(move.path, legs[i].route.path)
   }
 
+  prove suits_motors(moves, @machine)
+  prove suits_motors(@planner.moves() + moves, @machine)
+  proof numbered_in_order(moves, @last_id + 1, has_ids)
   @planner.append(moves)
+  if has_ids { @last_id += legs.size }
+  if legs.last() is some(leg) { @last_course = leg.route }
   @survey = none
 }
 
+proof fn numbered_in_order(moves: [Move], first: Int, has_ids: Bool) {
+  require every i, move in moves {
+    if has_ids { move.id is some(id) and id == first + i } else { move.id is none }
+  }
+
+  claim ids_of(moves).size == if has_ids { moves.size } else { 0 }
+  claim every i, id in ids_of(moves) { id == first + i }
+
+  if moves.size > 0 { numbered_in_order(moves[..moves.size - 1], first, has_ids) }
+}
+
 fn Leg.as_move(self, id: Int?, before: Course?, machine: Machine) -> Move {
+  claim result.id == id and result.top_speed <= @speed * 1000
+  claim identical(result.path, @route.path) and identical(result.course, @route)
+  claim suits_path(result, machine)
+  claim if before is some(route) { suits_corner(route, result, machine) }
+
   proof if before is some(route) { any_corner_allows_a_crawl(machine, route, @route) }
 
   Move {
