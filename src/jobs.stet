@@ -34,6 +34,10 @@ pub fn JobStore.create(edit self, name: Str, count: MoveCount) fails Refusal {
 
 // Returns the move's number in its job.
 pub fn JobStore.add(edit self, name: Str, order: Order, machine: Machine) -> Int fails Refusal {
+  claim if fails { @jobs == old @jobs }
+  claim @jobs.size == old @jobs.size
+    and every i, job in old @jobs { job.name == name or @jobs[i] == job }
+
   edit job = @jobs.first_where(job => job.name == name) else fail :no_such_job
   job.add(order, machine)
   job.moves.size
@@ -83,6 +87,17 @@ fn Job.add(edit self, order: Order, machine: Machine) fails Refusal {
 // The move as a caller would send it, with its job's 0,0,0 on `origin`. It's none if a coordinate
 // would be too far out to send.
 pub fn StoredMove.shape_at(self, origin: Point) -> Shape? {
+  claim if result is some(shape) {
+    if @shape is :arc(stored) {
+      shape is :arc(placed)
+        and placed.turn == stored.turn
+        and placed.center_x - origin.x == stored.center_x
+        and placed.center_y - origin.y == stored.center_y
+    } else {
+      shape is :line(_)
+    }
+  }
+
   to = try origin.plus(@end)
   :arc(curve) = @shape else return :line(to)
   :arc(Arc {

@@ -22,6 +22,12 @@ spec fn Leg.carries_out(self, move: StoredMove, origin: Point) -> Bool {
   @speed == move.speed and move.end.is_measured_from(origin, @route.path.end())
 }
 
+spec fn Leg.has_shape_of(self, move: StoredMove, origin: Point) -> Bool {
+  opaque
+
+  move.shape_at(origin) is some(shape) and shape.is_followed_by(@route, @route.path.start())
+}
+
 // Tries the job with its 0,0,0 on `origin`, and returns where it would end.
 pub fn check_job(job: Job, origin: Point, machine: Machine, clamps: [Clamp]) -> Point
     fails Refusal {
@@ -44,6 +50,9 @@ pub fn Stage.prepare_run(self, job: Job, from: Point?) -> Run fails Refusal {
   proved require job.moves.size > 0
   claim if succeeds { identical(result.job, job) and result.applies_to(self) }
   claim if succeeds { from is none or from == result.origin }
+  claim if succeeds {
+    every i, leg in result.legs { leg.has_shape_of(job.moves[i], result.origin) }
+  }
 
   @check_can_run(job.moves.size, from)
   origin = @planner.destination()
@@ -75,6 +84,7 @@ pub fn Stage.start_run(edit self, run: Run) -> (Int, Int)? fails Refusal {
         move.id == first + i
           and move.top_speed <= stored.speed * 1000
           and stored.end.is_measured_from(old @planner.destination(), move.path.end())
+          and identical(move.path, run.legs[i].route.path)
       }
   }
 
@@ -108,6 +118,8 @@ fn leg_for(move: StoredMove, origin: Point, start: Point, machine: Machine, clam
       and result.is_allowed(machine, clamps)
       and result.carries_out(move, origin)
   }
+
+  claim if succeeds { result.has_shape_of(move, origin) }
 
   order = Order { shape: move.shape_at(origin) else fail :out_of_travel, speed: move.speed }
   order.check_terms(start, machine)
