@@ -98,10 +98,9 @@ fn Path.vertex(self, index: Int) -> Vertex {
   claim never panics
   claim @chain.vertex(index) == result
 
-  prove @chain.is_bounded_by(
-    @stretches[min(index, @segment_count() - 1) / segments_per_stretch],
-    min(index, @segment_count() - 1) / segments_per_stretch,
-  )
+  // The stretch that it's in has bounds, so all of that stretch is on the grid.
+  spec stretch = min(index, @segment_count() - 1) / segments_per_stretch
+  prove @chain.is_bounded_by(@stretches[stretch], stretch)
   @chain.vertex(index) else panic("a path is only made from a chain that's on the grid")
 }
 
@@ -178,6 +177,8 @@ pub fn Path.touches(self, region: Region) -> Bool {
     }
 
     if bounds.is_near(region) and @stretch_touches(stretch, region) { return true }
+
+    // Skipping a stretch that isn't near the region misses nothing.
     prove every index in 0..@segment_count() {
       index / segments_per_stretch != stretch or not @segment(index).touches(region)
     } by {
@@ -223,14 +224,7 @@ pub fn Path.is_inside(self, region: Region) -> Bool {
 
   if not @stretches.all(bounds => bounds.is_inside(region)) { return false }
   prove every distance in 0..=@length { region.contains(@step_at(distance)) } by {
-    (index, fraction) = @locate(distance)
-    segment_is_bounded(self, index)
-    segment.stays_in_bounds(
-      @segment(index),
-      @stretches[index / segments_per_stretch],
-      region,
-      fraction,
-    )
+    segment_is_bounded(self, @locate(distance).0)
   }
 
   true
@@ -241,8 +235,6 @@ proof fn segment_is_bounded(path: Path, index: Int) {
 
   spec stretch = index / segments_per_stretch
   claim stretch < path.stretches.size and path.stretches[stretch].surrounds(path.segment(index))
-
-  prove path.chain.is_bounded_by(path.stretches[stretch], stretch)
 }
 
 proof fn one_segment_is_straight(path: Path, from: Point, to: Point) {

@@ -151,7 +151,6 @@ pub fn Planner.tick(edit self, is_braking: Bool) -> List<Move> {
   while @finished < @plan.moves.size and @progress >= @plan.moves[@finished].path.length {
     spec left = @plan.moves[@finished..]
 
-    invariant first <= @finished <= @plan.moves.size
     invariant left.sum(move => move.path.length) - @progress == old @distance_left() - @speed
     invariant distance_to_stop(@speed, @acceleration) <= reach_of(left, @acceleration) - @progress
     invariant if left.size > 0 { @speed <= max(left[0].top_speed, @acceleration) }

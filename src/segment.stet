@@ -163,11 +163,6 @@ pub proof fn is_near_if_touched(segment: Segment, bounds: Bounds, region: Region
   claim if bounds.surrounds(segment) and segment.touches(region) { bounds.is_near(region) }
 }
 
-pub proof fn stays_in_bounds(segment: Segment, bounds: Bounds, region: Region, fraction: Fraction) {
-  require bounds.surrounds(segment) and bounds.is_inside(region)
-  claim region.contains(segment.step_at(fraction))
-}
-
 // `touches` misses no step that the stage could be on.
 pub proof fn touches_if_entered(segment: Segment, region: Region, fraction: Fraction) {
   require region.contains(segment.step_at(fraction))

@@ -373,6 +373,7 @@ fn Leg.as_move(self, id: Int?, before: Course?, machine: Machine) -> Move {
   claim suits_path(result, machine)
   claim if before is some(route) { suits_corner(route, result, machine) }
 
+  // The planner may take a corner at a crawl, even if that's above its speed.
   proof if before is some(route) { any_corner_allows_a_crawl(machine, route, @route) }
 
   Move {
