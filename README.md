@@ -2,13 +2,14 @@
 
 A motion controller for a simulated stage. Callers home it over TCP, queue lines and arcs, and poll
 its position. It looks ahead through the whole queue, so it carries speed through corners and always
-has room to stop, and it refuses any path that would cross a clamp.
+has room to stop, and it refuses any path that would cross a clamp. A whole job can be stored,
+checked, and run anywhere on the table.
 
     stet build
     tmp/main --listen 127.0.0.1:9000
 
 There's no sign-in, so listen only where you trust every caller. Nothing is saved: after a restart,
-mark the clamps and home again.
+mark the clamps, store the jobs and home again.
 
 | Option | Default | Meaning |
 |-|-|-|
@@ -62,6 +63,12 @@ steps, and SPEED is in steps a second. All callers share one stage and one queue
 | `limits` | Describes the machine | `travel=X,Y,Z max-speed=N acceleration=N corner-jump=N` |
 | `watch` | From now on, sends this connection `done ID X,Y,Z` or `canceled ID` as each move ends | |
 | `outcome ID` | Says what became of a move | one of those reports, or `pending ID` |
+| `job NAME COUNT` | Makes an empty job for COUNT moves, from 1 to 50,000 | |
+| `add NAME MOVE` | Appends a `line`, `jog` or `arc` to a job | its number, from 1 |
+| `jobs` | Lists the jobs, oldest first | `NAME=HELD/COUNT` for each |
+| `forget NAME` | Removes a job. Runs that were accepted carry on. | |
+| `check NAME X,Y,Z` | Tries a job with its 0,0,0 on that step, in any state, and changes nothing | where it would end |
+| `run NAME [from X,Y,Z]` | Queues all of a job or none, with its 0,0,0 where the queue ends | the first and last ids |
 
 The state is `unhomed`, `homing`, `idle`, `moving`, `pausing`, `paused`, `stopping` or `stopped`. The
 position is `unknown` until homing ends. `ended` is the last move that finished or was canceled, and
@@ -79,12 +86,41 @@ a refused one starts from a place that you didn't plan for.
 | `bad-speed` | SPEED isn't from 1 to `--max-speed` |
 | `bad-arc` | The ends aren't on one circle around the center |
 | `wrong-start` | The queue doesn't end at `from` |
-| `queue-full` | 1,000 moves are queued. Send it again when one has ended. |
+| `queue-full` | 1,000 or more moves are queued, or a run would make it over 50,000. Send it again when some have ended. |
 | `in-the-way` | The new clamp is on the stage, or on a move that hasn't finished |
 | `name-taken`, `no-such-clamp`, `too-many-clamps` | Clamps have unique names, and there can be 256 |
+| `name-taken`, `no-such-job`, `too-many-jobs` | Jobs have unique names, and there can be 16 |
+| `job-full`, `incomplete` | A job takes just COUNT moves, and can't be checked or run with fewer |
+| `out-of-travel move N`, `crosses-clamp NAME move N` | The first of a job's moves that isn't allowed |
 | `no-such-move`, `forgotten` | The id was never given out, or isn't among the last 100,000 to end |
 | `usage …` | The command is written wrongly |
 | `unknown-command`, `line-too-long`, `server-full`, `fell-behind` | These close the connection. The last is for a watcher that's 100,000 reports behind. |
+
+## Jobs
+
+A job starts at its own 0,0,0, and all of its coordinates are measured from there, including centers
+and `from`. All callers share the jobs. Here the queue ends at 8000,10000,5000.
+
+    > job notch 3
+    ok
+    > add notch jog 0,0,-1000 20000
+    ok 1
+    > add notch arc ccw 0,10000,-1000 0,5000 50000
+    ok 2
+    > add notch jog 0,0,1000 20000
+    ok 3
+    > check notch 38000,10000,5000
+    error crosses-clamp vise move 2
+    > run notch from 8000,10000,5000
+    ok 5 7
+
+Each move gets the verdict that it would get if it were sent singly. Once a run is accepted, its moves
+are ordinary moves, with nobody else's among them.
+
+A large job takes a while to check: about 3 seconds for 50,000 circles of radius 90,000, and two
+minutes for 50,000 of the largest with 250 clamps just inside them. `pause`, `stop` and `status` don't
+wait for that. While a `run` or a `clamp` is being checked, other callers' moves, `home`, `run`,
+`clamp`, `unclamp` and `forget` wait their turn, so keep a connection free for `stop`.
 
 ## What's proved
 
@@ -101,6 +137,12 @@ These hold on every machine that the options allow, for the commands as they wer
   and not stopped, the queue has room, and its speed and `from` are right. A line or a jog is then
   accepted if the box between its ends is inside the travel and clear of clamps. That other safe moves
   are accepted, including `home`, is only tested.
+- **Jobs.** A refused `add` or `run` changes nothing. An accepted run queues all of its job's moves
+  behind the others, with consecutive ids. Each ends on exactly its stored step plus the step where the
+  queue ended, has its stored shape, and is no faster than its stored speed. The other rules here about
+  queued moves hold for them too, however many there are and whatever other callers did during the
+  check. A run is refused unless the stage is homed and not stopped, and has room for all of it. That a
+  safe job is accepted, which refusal an unsafe one gets, and the verdict of `check` are only tested.
 - **Homing.** The stage starts unhomed, and only comes to count as homed when it's on the home step
   with nothing queued. Homing goes straight up before it goes sideways, and is refused during a stop.
 - **Stopping in time.** The stage can always stop by the end of its queue. Its speed along the path
@@ -131,6 +173,10 @@ this rules out a panic.
 - Tested: an arc is refused if its true curve crosses a clamp, even a clamp of one step.
 - Tested: that looking ahead wastes no time, and that corners and curves are no slower than they need
   to be.
+- Tested: a job gets the same verdicts, and makes the same motion, as its moves would singly.
+- Tested on the built server: jobs of 50,000 moves, the 200 ms for `pause`, `stop` and `status` during
+  a check, and the 500 MB for a job of 50,000 circles of radius 90,000. Measured by hand: with 16 full
+  jobs stored, and 50,000 of the largest circles running, the server takes 230 MB.
 - Tested: the protocol and each of its errors, watchers, keeping time with the clock, and callers who
   act at once. The scripts in test/ run the built server at its largest sizes, and when it's full.
 - Checked at run time, as well as proved: each report is for the move after the last one.
