@@ -1,13 +1,12 @@
 # Notes
 
 ## Open questions about the spec
-- **May a job put an arc's center beyond ±10,000,000?** The job's origin can carry a stored center past that. Sent singly, such an arc would be a usage error, which isn't among the verdicts of `check` and `run`. They refuse it as `out-of-travel`. The alternative is to accept it if the curve itself is inside the travel.
-- **May other commands wait for a slow `run` or `clamp`?** Only `pause`, `stop` and `status` have a time limit. Moves, `home`, `run`, `clamp`, `unclamp` and `forget` wait their turn, since each could spoil the check. A connection is answered in order, so a `stop` that's sent behind one of those waits too. The alternative is to let them in and check again, which a busy caller could keep up forever.
+- **Is it `too-late` to take back a move that the stage can't stop short of?** The ticket names moves that have begun, ended or been taken back. But a moving stage may also be too near a move to brake before it, and then it would have to travel part of that move or break rule 3. So that `cancel` is refused as `too-late`, and a later id may still work. The alternative is to take back just the moves beyond the braking distance, which would cut part of a copy while answering `ok`.
 
 ## Rules that must always hold
 1. A finished move lands on exactly the step that I asked for, however many came before it.
 2. The stage never enters a clamp or leaves its travel. A move that would is refused before it starts, and changes nothing.
-3. The stage always has room to stop. It keeps to its acceleration limit even if I stop sending moves, or pause.
+3. The stage always has room to stop. It keeps to its acceleration limit even if I stop sending moves, take some back, or pause.
 4. The stage never goes faster than I asked, or takes a corner or a curve faster than its motors can. However I cut a path into moves, its velocity changes by no more than the acceleration limit allows in that time, plus one corner's jump.
 5. A pause loses nothing: the stage stays on its path, and finishes the same moves when I resume.
 6. Every move that was accepted is reported once, in order.
@@ -17,6 +16,9 @@
 10. The rules on speed, corners, pauses and room to stop hold for a job of any length.
 11. While a job is being checked, or a new clamp is being checked against one, other callers' `pause`, `stop` and `status` are answered within 200 ms.
 12. The largest job, stored and running, fits in 500 MB.
+13. The stage travels no part of a move that I took back.
+14. The moves that I kept still finish on their exact steps.
+15. A refused `cancel` changes nothing.
 
 ## Other rules that a user would notice
 - A corner may change the velocity at once, by no more than `--corner-jump`. The acceleration limit covers everything else. By default a right angle changes it by 3,500 steps a second.
@@ -33,10 +35,14 @@
 - A move that goes nowhere is accepted and reported in its turn, and the stage slows to a crawl for it.
 - When the stage carries speed into the next move, it passes through a move's last step between two milliseconds, so a poll may never show that step.
 - An arc's two radii may differ by up to 3 steps, and neither may be 0. That lowers the speed that its curve allows, by under 1% on an arc of 300 steps or more, and by a quarter at most. Two different ends on one spoke from the center are refused, since they could mean no turn or a whole one.
-- Homing runs at half of `--max-speed`, and is checked against the clamps from where the simulated table really is. A stage whose homing is canceled isn't homed, even if it was before.
+- Homing runs at half of `--max-speed`, and is checked against the clamps from where the simulated table really is. A stage whose homing is stopped or taken back isn't homed, even if it was before. A `home` has begun once its lift has.
 - `check` goes by the job and the clamps as they were when it began. A `run` is refused as `stopped` if a stop cancels moves during its check, even if the stage has been resumed by then, since the queue no longer ends where the job was to start.
+- Commands that could spoil a slow check wait for it: moves, `home`, `run`, `cancel`, `clamp`, `unclamp` and `forget`. A connection is answered in order, so a `stop` that's sent behind one of those waits too.
+- A `cancel` that has waited goes by the queue as it is when its turn comes. It takes back the run that it waited for too, and may be `too-late` by then.
+- A job's arc whose center lands beyond ±10,000,000 is refused as `out-of-travel`, even if its curve is inside the travel.
 - A job's arc that ends within ±10,000,000 is stored however far it bulges. `check` and `run` refuse it.
 - Moves can be queued during a pause. They carry on if the caller who sent them disconnects.
+- A move that was taken back is reported once the moves before it have ended, and at once if there are none. Until then it's `pending`, and counts in `queued` and toward `queue-full`.
 - A move that ends while the stage is braking for a stop is reported as done.
 - A coordinate beyond ±10,000,000 is a usage error. A line can have 1,024 bytes, and a blank one gets no reply.
 - A caller that's silent for 10 minutes is disconnected, unless it's watching. So is one that's silent for a minute partway through a line.
