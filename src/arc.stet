@@ -31,7 +31,7 @@ pub fn Arc.course_from(self, from: Point) -> Course fails ArcError {
   chain = Chain { from, to: @to, spiral, segment_count: chords }
 
   Course {
-    path: Frozen.of(Path.along(chain, spiral.length()) else fail :too_large),
+    path: Path.along(chain, spiral.length()) else fail :too_large,
     entry: spiral.heading(0.0),
     exit: spiral.heading(1.0),
     bend_radius: spiral.length().powi(2) / spiral.bend(),

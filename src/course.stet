@@ -14,7 +14,7 @@ pub fn Heading.change_to(self, next: Heading) -> F64 {
 pub type Slant = F64 where 0.0 <= it <= 1.0
 
 pub data Course {
-  path: Frozen<Path>,
+  path: Path,
   entry: Heading,
   exit: Heading,
   bend_radius: F64,  // in steps, where the path is tightest
@@ -32,5 +32,5 @@ pub fn line(from: Point, to: Point) -> Course {
     z: F64(to.z - from.z) / steps,
   }
 
-  Course { path: Frozen.of(straight), entry: heading, exit: heading, bend_radius: F64.infinity() }
+  Course { path: straight, entry: heading, exit: heading, bend_radius: F64.infinity() }
 }

@@ -223,7 +223,9 @@ pub fn Observer.watch_tick(edit self, edit stage: Stage) {
 
   // The planner's progress only says where on the ideal path to look.
   ideal_spot = if @promises.first() is some(promise) {
-    promise.ideal.spot(F64(stage.planner.progress) / F64(stage.planner.moves()[0].path.length))
+    promise.ideal.spot(
+      F64(stage.planner.progress) / F64(stage.planner.moves()[0].course.path.length)
+    )
   } else {
     Spot.at(now)
   }

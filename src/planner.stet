@@ -5,16 +5,14 @@
 // stage must slow down, since it's slow enough there if it could stop within that lower speed's
 // braking distance of the junction.
 import ./course { Course }
-import ./path { Path }
 import ./ramp { Acceleration, distance_to_stop, Speed }
 import ./space { Point }
 
 pub data Move {
   id: Int?,  // A move with no id is the first leg of the next one.
-  path: Frozen<Path>,
+  course: Frozen<Course>,
   top_speed: Speed,
-  corner_speed: Speed,        // the limit at the corner where this move begins
-  course: ProofOnly<Course>,  // what the speeds were worked out from
+  corner_speed: Speed,  // the limit at the corner where this move begins
 } where top_speed > 0
 
 // The queue as it was when moves were last added, and the reach from the start of each. Ticks only
@@ -29,7 +27,11 @@ pub type Planner {
   plan: Frozen<Plan> = Frozen.of(Plan {}),
   finished: Size = 0,  // how many of the plan's moves have left the queue
 } where finished <= plan.moves.size
-  claim if @moves().is_empty() { @progress == 0 } else { @progress < @moves()[0].path.length }
+  claim if @moves().is_empty() {
+    @progress == 0
+  } else {
+    @progress < @moves()[0].course.path.length
+  }
   claim is_chain(@origin, @moves())
   claim are_reaches_of(@plan.reaches, @plan.moves, @acceleration)
   claim distance_to_stop(@speed, @acceleration) <= reach_of(@moves(), @acceleration) - @progress
@@ -37,18 +39,19 @@ pub type Planner {
 
 // Each move starts on the step where the one before it ends.
 pub spec fn is_chain(origin: Point, moves: [Move]) -> Bool {
-  (moves.size == 0 or moves[0].path.start() == origin)
-    and every i in 1..moves.size { moves[i].path.start() == moves[i - 1].path.end() }
+  (moves.size == 0 or moves[0].course.path.start() == origin) and every i in 1..moves.size {
+    moves[i].course.path.start() == moves[i - 1].course.path.end()
+  }
 }
 
 spec fn reach_of(moves: [Move], acceleration: Acceleration) -> Int {
-  claim 0 <= result <= moves.sum(move => move.path.length)
+  claim 0 <= result <= moves.sum(move => move.course.path.length)
 
   if moves.size == 0 { return 0 }
-  if moves.size == 1 { return moves[0].path.length }
+  if moves.size == 1 { return moves[0].course.path.length }
   rest = reach_of(moves[1..], acceleration)
-  speed = slower_speed(moves[0], moves[1]) else return moves[0].path.length + rest
-  moves[0].path.length + min(rest, distance_to_stop(speed, acceleration))
+  speed = slower_speed(moves[0], moves[1]) else return moves[0].course.path.length + rest
+  moves[0].course.path.length + min(rest, distance_to_stop(speed, acceleration))
 }
 
 // The speed to slow to between two moves, or none if the stage can carry on as it is.
@@ -72,7 +75,7 @@ fn look_ahead(moves: [Move], acceleration: Acceleration) -> List<Int> {
       rest = min(rest, ramp.braking_distance(speed, acceleration))
     }
 
-    reaches[i] = moves[i].path.length + rest
+    reaches[i] = moves[i].course.path.length + rest
   }
 
   reaches
@@ -86,20 +89,20 @@ pub fn Planner.new(position: Point, acceleration: Acceleration) -> Planner {
 pub fn Planner.moves(self) -> [Move] { @plan.moves[@finished..] }
 
 pub fn Planner.position(self) -> Point {
-  if @moves().is_empty() { @origin } else { @moves()[0].path.step_at(@progress) }
+  if @moves().is_empty() { @origin } else { @moves()[0].course.path.step_at(@progress) }
 }
 
 // Where the stage will be once the queue has run dry.
 pub fn Planner.destination(self) -> Point {
-  if @moves().is_empty() { @origin } else { @moves()[@moves().size - 1].path.end() }
+  if @moves().is_empty() { @origin } else { @moves()[@moves().size - 1].course.path.end() }
 }
 
 pub spec fn Planner.distance_left(self) -> Int {
-  @moves().sum(move => move.path.length) - @progress
+  @moves().sum(move => move.course.path.length) - @progress
 }
 
 pub spec fn Planner.distance_to_end_of(self, index: Int) -> Int {
-  @moves().first_items(index + 1).sum(move => move.path.length) - @progress
+  @moves().first_items(index + 1).sum(move => move.course.path.length) - @progress
 }
 
 // If no more moves ever came, the stage could stop by the end of those that it has.
@@ -141,17 +144,21 @@ pub fn Planner.tick(edit self, is_braking: Bool) -> List<Move> {
   claim every i in 0..result.size { (old self).distance_to_end_of(i) <= @speed }
   claim @destination() == old @destination()
   claim @origin
-    == if result.size == 0 { old @origin } else { (old @moves())[result.size - 1].path.end() }
+    == if result.size == 0 {
+      old @origin
+    } else {
+      (old @moves())[result.size - 1].course.path.end()
+    }
 
   wanted = if is_braking or @moves().is_empty() { 0 } else { @moves()[0].top_speed }
   @speed = ramp.next_speed(@speed, wanted, @plan.reaches[@finished] - @progress, @acceleration)
   @progress += @speed
 
   first = @finished
-  while @finished < @plan.moves.size and @progress >= @plan.moves[@finished].path.length {
+  while @finished < @plan.moves.size and @progress >= @plan.moves[@finished].course.path.length {
     spec left = @plan.moves[@finished..]
 
-    invariant left.sum(move => move.path.length) - @progress == old @distance_left() - @speed
+    invariant left.sum(move => move.course.path.length) - @progress == old @distance_left() - @speed
     invariant distance_to_stop(@speed, @acceleration) <= reach_of(left, @acceleration) - @progress
     invariant if left.size > 0 { @speed <= max(left[0].top_speed, @acceleration) }
     invariant if left.size > 0 and @progress > 0 { @speed <= left[0].top_speed }
@@ -160,8 +167,8 @@ pub fn Planner.tick(edit self, is_braking: Bool) -> List<Move> {
       ramp.faster_needs_more_room(@speed, limit, @acceleration)
     }
 
-    @progress -= @plan.moves[@finished].path.length
-    @origin = @plan.moves[@finished].path.end()
+    @progress -= @plan.moves[@finished].course.path.length
+    @origin = @plan.moves[@finished].course.path.end()
     @finished += 1
   }
 

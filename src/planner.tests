@@ -1,4 +1,5 @@
 import ./fixtures { at, NearPoint }
+import ./path
 
 const step = path.units_per_step
 
@@ -10,14 +11,8 @@ fn Planner.push_line(edit self, to: Point, top: Int, corner: Int) {
 }
 
 fn line_move(from: Point, to: Point, top: Int, corner: Int) -> Move {
-  route = course.line(from, to)
-  Move {
-    id: none,
-    path: route.path,
-    top_speed: top * step,
-    corner_speed: corner * step,
-    course: proof_only(route),
-  }
+  route = Frozen.of(course.line(from, to))
+  Move { id: none, course: route, top_speed: top * step, corner_speed: corner * step }
 }
 
 // Runs the queue dry, and returns how many whole steps each tick went.

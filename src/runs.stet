@@ -83,8 +83,8 @@ pub fn Stage.start_run(edit self, run: Run) -> (Int, Int)? fails Refusal {
         move = @planner.moves()[old @planner.moves().size + i]
         move.id == first + i
           and move.top_speed <= stored.speed * 1000
-          and stored.end.is_measured_from(old @planner.destination(), move.path.end())
-          and identical(move.path, run.legs[i].route.path)
+          and stored.end.is_measured_from(old @planner.destination(), move.course.path.end())
+          and identical(move.course.path, run.legs[i].route.path)
       }
   }
 
@@ -125,5 +125,5 @@ fn leg_for(move: StoredMove, origin: Point, start: Point, machine: Machine, clam
   order.check_terms(start, machine)
   route = order.shape.course_from(start)
   check_path(route.path, machine, clamps)
-  Leg { route, speed: order.speed }
+  Leg { route: Frozen.of(route), speed: order.speed }
 }

@@ -68,21 +68,16 @@ pub type Stage {
   pub readonly homing: Homing = :unhomed,
   pub readonly mode: Mode = :running,
   pub readonly last_id: Int = 0,  // Moves are numbered from 1.
-  last_course: Course? = none,
   survey: Survey? = none,
 }
   claim 5 * @planner.acceleration <= 4 * @machine.acceleration
   claim is_free(@planner.origin, @machine, @clamps)
-  claim every move in @planner.moves() { is_safe(move.path, @machine, @clamps) }
+  claim every move in @planner.moves() { is_safe(move.course.path, @machine, @clamps) }
   claim suits_motors(@planner.moves(), @machine)
   claim every move in @planner.moves() { move.top_speed <= @machine.max_speed * 1000 }
-  claim if @planner.moves().last() is some(move) {
-    @last_course is some(course) and identical(course, move.course)
-  }
-
   claim if @survey is some(known) {
     every i, move in @planner.moves() {
-      i + known.count < @planner.moves().size or move.path.never_enters(known.region)
+      i + known.count < @planner.moves().size or move.course.path.never_enters(known.region)
     }
   }
 
@@ -142,8 +137,7 @@ spec fn suits_motors(moves: [Move], machine: Machine) -> Bool {
 spec fn suits_path(move: Move, machine: Machine) -> Bool {
   opaque
 
-  identical(move.path, move.course.path)
-    and every speed in 0..=move.top_speed { machine.can_follow(move.course, speed) }
+  every speed in 0..=move.top_speed { machine.can_follow(move.course, speed) }
 }
 
 spec fn suits_corner(before: Course, move: Move, machine: Machine) -> Bool {
@@ -189,9 +183,9 @@ pub fn Stage.home(edit self) -> Int fails Refusal {
   // It doesn't drag the tool across the work.
   claim if succeeds {
     @planner.moves() is [lift, traverse]
-      and lift.path.is_straight()
-      and traverse.path.is_straight()
-      and lift.path.end() == Point { ..old @planner.position(), z: @machine.travel.z }
+      and lift.course.path.is_straight()
+      and traverse.course.path.is_straight()
+      and lift.course.path.end() == Point { ..old @planner.position(), z: @machine.travel.z }
   }
 
   if @mode is :stopped { fail :stopped }
@@ -203,8 +197,8 @@ pub fn Stage.home(edit self) -> Int fails Refusal {
   check_path(lift.path, @machine, @clamps)
   check_path(traverse.path, @machine, @clamps)
 
-  @push([Leg { route: lift, speed: @machine.homing_speed() }], has_ids: false)
-  @push([Leg { route: traverse, speed: @machine.homing_speed() }])
+  @push([Leg { route: Frozen.of(lift), speed: @machine.homing_speed() }], has_ids: false)
+  @push([Leg { route: Frozen.of(traverse), speed: @machine.homing_speed() }])
   @homing = :homing
   @last_id
 }
@@ -219,7 +213,10 @@ pub fn Stage.queue(edit self, order: Order) -> Int fails Refusal {
       and move.id == result
       and result == old @last_id + 1
       and move.top_speed <= order.speed * 1000
-      and order.shape.leads(old @planner.destination(), move.path.step_at(move.path.length))
+      and order.shape.leads(
+        old @planner.destination(),
+        move.course.path.step_at(move.course.path.length),
+      )
       and order.shape.is_followed_by(move.course, old @planner.destination())
   }
 
@@ -239,7 +236,7 @@ pub fn Stage.queue(edit self, order: Order) -> Int fails Refusal {
   route = order.shape.course_from(start)
   check_path(route.path, @machine, @clamps)
 
-  @push([Leg { route, speed: order.speed }])
+  @push([Leg { route: Frozen.of(route), speed: order.speed }])
   @last_id
 }
 
@@ -316,7 +313,7 @@ fn check_path(path: Path, machine: Machine, clamps: [Clamp]) fails Refusal {
 }
 
 // A move that's ready to be queued.
-data Leg { route: Course, speed: StepsPerSecond }
+data Leg { route: Frozen<Course>, speed: StepsPerSecond }
 
 spec fn Leg.is_allowed(self, machine: Machine, clamps: [Clamp]) -> Bool {
   @speed <= machine.max_speed and is_safe(@route.path, machine, clamps)
@@ -338,21 +335,17 @@ fn Stage.push(edit self, legs: [Leg], has_ids: Bool = true) {
     legs.size,
     i => legs[i].as_move(
       id: if has_ids { @last_id + 1 + i } else { none },
-      before: if i == 0 { @last_course } else { legs[i - 1].route },
+      before: if i == 0 { @planner.moves().last()?.course } else { legs[i - 1].route },
       @machine,
     ),
   )
 
-  prove every i, move in moves {
-    identical(move.course, legs[i].route) and identical(move.path, legs[i].route.path)
-  }
-
+  prove every i, move in moves { identical(move.course, legs[i].route) }
   prove suits_motors(moves, @machine)
   prove suits_motors(@planner.moves() + moves, @machine)
   proof numbered_in_order(moves, @last_id + 1, has_ids)
   @planner.append(moves)
   if has_ids { @last_id += legs.size }
-  if legs.last() is some(leg) { @last_course = leg.route }
   @survey = none
 }
 
@@ -367,9 +360,9 @@ proof fn numbered_in_order(moves: [Move], first: Int, has_ids: Bool) {
   if moves.size > 0 { numbered_in_order(moves[..moves.size - 1], first, has_ids) }
 }
 
-fn Leg.as_move(self, id: Int?, before: Course?, machine: Machine) -> Move {
+fn Leg.as_move(self, id: Int?, before: Frozen<Course>?, machine: Machine) -> Move {
   claim result.id == id and result.top_speed <= @speed * 1000
-  claim identical(result.path, @route.path) and identical(result.course, @route)
+  claim identical(result.course, @route)
   claim suits_path(result, machine)
   claim if before is some(route) { suits_corner(route, result, machine) }
 
@@ -378,10 +371,9 @@ fn Leg.as_move(self, id: Int?, before: Course?, machine: Machine) -> Move {
 
   Move {
     id,
-    path: @route.path,
+    course: @route,
     top_speed: machine.top_speed(@route, @speed),
     corner_speed: if before is some(route) { machine.corner_speed(route, @route) } else { 0 },
-    course: proof_only(@route),
   }
 }
 
@@ -393,7 +385,7 @@ pub fn Stage.add_clamp(edit self, take clamp: Clamp) fails Refusal {
   if @clamps.size >= max_clamps { fail :too_many_clamps }
   if clamp.region.contains(@planner.origin) { fail :in_the_way }
   for move in reverse @planner.moves()[..@count_unsurveyed(clamp.region)] {
-    if move.path.touches(clamp.region) { fail :in_the_way }
+    if move.course.path.touches(clamp.region) { fail :in_the_way }
   }
 
   @clamps.push(clamp)
@@ -407,7 +399,7 @@ pub fn Stage.survey_for_clamp(edit self, region: Region) -> Bool {
 
   var left = @count_unsurveyed(region)
   goal = max(left - moves_per_survey, 0)
-  while left > goal and not @planner.moves()[left - 1].path.touches(region) { left -= 1 }
+  while left > goal and not @planner.moves()[left - 1].course.path.touches(region) { left -= 1 }
   @survey = Survey { region, count: @planner.moves().size - left }
   left == 0 or left > goal
 }
@@ -497,15 +489,15 @@ pub fn Stage.tick(edit self) -> List<Report> {
     match report {
       :done(id, at) => any i, move in old @planner.moves() {
         move.id == id
-          and at == move.path.end()
+          and at == move.course.path.end()
           and (old @planner).distance_to_end_of(i) <= @planner.speed
       }
       :canceled(_) => @mode is :stopped and @planner.speed == 0 and @planner.moves().is_empty()
     }
   }
 
-  prove every move in @planner.moves() { is_free(move.path.end(), @machine, @clamps) } by {
-    prove is_free(move.path.step_at(move.path.length), @machine, @clamps)
+  prove every move in @planner.moves() { is_free(move.course.path.end(), @machine, @clamps) } by {
+    prove is_free(move.course.path.step_at(move.course.path.length), @machine, @clamps)
   }
 
   finished = @planner.tick(is_braking: @mode is not :running)
@@ -530,10 +522,10 @@ spec fn kept_to_limits(moves: [Move], now: Planner, machine: Machine) -> Bool {
 fn done_reports(moves: [Move]) -> List<Report> {
   claim result.map(report => report.id()) == ids_of(moves)
   claim every report in result {
-    report is :done(id, at) and any move in moves { move.id == id and at == move.path.end() }
+    report is :done(id, at) and any move in moves { move.id == id and at == move.course.path.end() }
   }
 
-  moves.filter_map(move => Report.done(try move.id, move.path.end()))
+  moves.filter_map(move => Report.done(try move.id, move.course.path.end()))
 }
 
 fn Stage.cancel_moves(edit self) -> List<Report> {

@@ -287,7 +287,7 @@ test "braking on an arc whose radii differ keeps to the acceleration limit" {
   // The arc is a quarter of a turn, in which its radius falls from 4 to 1.
   var xs = List<F64>(), ys = List<F64>()
   for _ in 0..3 {
-    t = F64(stage.planner.progress) / F64(stage.planner.moves()[0].path.length)
+    t = F64(stage.planner.progress) / F64(stage.planner.moves()[0].course.path.length)
     xs.push((4.0 - 3.0 * t) * (t * tau / 4.0).sin())
     ys.push((4.0 - 3.0 * t) * (t * tau / 4.0).cos())
     _ = stage.tick()
