@@ -81,6 +81,11 @@ fn look_ahead(moves: [Move], acceleration: Acceleration) -> List<Int> {
   reaches
 }
 
+fn Plan.of(take moves: List<Move>, acceleration: Acceleration) -> Frozen<Plan> {
+  reaches = look_ahead(moves, acceleration)
+  Frozen.of(Plan { moves, reaches })
+}
+
 pub fn Planner.new(position: Point, acceleration: Acceleration) -> Planner {
   Planner { origin: position, acceleration }
 }
@@ -105,6 +110,11 @@ pub spec fn Planner.distance_to_end_of(self, index: Int) -> Int {
   @moves().first_items(index + 1).sum(move => move.course.path.length) - @progress
 }
 
+// Whether braking from now on would leave the stage within its first `count` moves.
+pub spec fn Planner.can_stop_within(self, count: Int) -> Bool {
+  distance_to_stop(@speed, @acceleration) <= @distance_to_end_of(count - 1)
+}
+
 // If no more moves ever came, the stage could stop by the end of those that it has.
 pub proof fn always_has_room_to_stop(planner: Planner) {
   claim distance_to_stop(planner.speed, planner.acceleration) <= planner.distance_left()
@@ -116,10 +126,28 @@ pub fn Planner.append(edit self, added: [Move]) {
   claim @position() == old @position() and @speed == old @speed
 
   proof appending_keeps_reach(@moves(), added, @acceleration)
-  moves = @moves() + added
-  reaches = look_ahead(moves, @acceleration)
+  @plan = Plan.of(@moves() + added, @acceleration)
   @finished = 0
-  @plan = Frozen.of(Plan { moves, reaches })
+}
+
+// Keeps just the first `count` moves. Returns false if the stage has gone beyond them, or is too
+// fast to stop by their end.
+pub fn Planner.cut_short(edit self, count: Size) -> Bool {
+  require count <= @moves().size
+  claim result == (old self).can_stop_within(count)
+  claim if result {
+    identical(@moves(), (old @moves())[..count])
+  } else {
+    identical(self, old self)
+  }
+
+  claim @position() == old @position() and @speed == old @speed
+
+  plan = Plan.of(@moves()[..count], @acceleration)
+  if ramp.braking_distance(@speed, @acceleration) > plan.reaches[0] - @progress { return false }
+  @plan = plan
+  @finished = 0
+  true
 }
 
 // Moves the stage for one tick, and returns the moves that it finished.

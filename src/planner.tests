@@ -77,3 +77,31 @@ test "the stage looks ahead through 50,000 moves that come at once" {
   pieces.append(List.filled_by(50_000, x => line_move(at(x, 0, 0), at(x + 1, 0, 0), 200, 200)))
   expect pieces.run() == whole.run()
 }
+
+// After three ticks it has gone 6 steps, and needs 3 more to stop.
+fn speeding_through(ends: [Int]) -> Planner {
+  var planner = at_rest()
+  for x in ends { planner.push_line(at(x, 0, 0), top: 3, corner: 3) }
+  for _ in 0..3 { _ = planner.tick(is_braking: false) }
+  planner
+}
+
+test "a queue can be cut short where the stage just has room to stop" {
+  var planner = speeding_through([7, 8, 9, 30])
+  expect not planner.cut_short(each(0, 1, 2))
+  expect planner.cut_short(3)
+  expect planner.run() == [2, 1] and planner.position() == at(9, 0, 0)
+}
+
+test "a move that's next can be cut off only if the stage hasn't begun it, and can stop" {
+  var flying = speeding_through([6, 30])
+  expect flying.progress == 0 and not flying.cut_short(0)
+
+  var crawling = at_rest()
+  for x in [1, 30] { crawling.push_line(at(x, 0, 0), top: 1, corner: 1) }
+  _ = crawling.tick(is_braking: false)
+  var begun = copy crawling
+  _ = begun.tick(is_braking: false)
+  expect not begun.cut_short(0)
+  expect crawling.cut_short(0) and crawling.destination() == at(1, 0, 0)
+}
