@@ -161,6 +161,8 @@ fn refusal_words(refusal: Refusal) -> Text {
     :no_such_job => "no-such-job"
     :job_full => "job-full"
     :incomplete => "incomplete"
+    :no_such_move => "no-such-move"
+    :too_late => "too-late"
     :in_move(number, reason) => "{refusal_words(reason)} move {number}"
   }
 }
@@ -201,7 +203,7 @@ pub fn status_reply(now: Controller) -> Text {
   position = if stage.homing is :homed { "{stage.planner.position()}" } else { "unknown" }
   "ok state={state_word(stage.mode, stage.homing, stage.is_at_rest())} position={position}"
     + " speed={stage.planner.speed.ceil_div(step_per_second)}"
-    + " queued={stage.planner.moves().count(move => move.id is not none)}"
+    + " queued={stage.pending_count()}"
     + " ended={now.history.last_ended} time={now.ticks}"
 }
 

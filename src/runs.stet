@@ -100,14 +100,14 @@ fn Run.applies_to(self, stage: Stage) -> Bool {
 }
 
 spec fn Stage.has_room_to_run(self, count: Int) -> Bool {
-  @homing is :homed and @mode is not :stopped and @planner.moves().size + count <= 50_000
+  @homing is :homed and @mode is not :stopped and @last_id - @last_ended() + count <= 50_000
 }
 
 fn Stage.check_can_run(self, count: Size, from: Point?) fails Refusal {
   if @mode is :stopped { fail :stopped }
   if @homing is not :homed { fail :not_homed }
   if from is some(expected) and expected != @planner.destination() { fail :wrong_start }
-  if @planner.moves().size + count > max_unfinished_moves { fail :queue_full }
+  if @pending_count() + count > max_unfinished_moves { fail :queue_full }
 }
 
 // Works out a job's move as if it had been sent singly, with the queue ending on `start`.

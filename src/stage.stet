@@ -37,6 +37,8 @@ pub type Refusal =
   | no_such_job
   | job_full
   | incomplete
+  | no_such_move
+  | too_late
   | in_move(number: Int, Refusal)  // One of a job's moves isn't allowed.
 
 pub type Report = done(id: Int, at: Point) | canceled(id: Int)
@@ -81,13 +83,13 @@ pub type Stage {
     }
   }
 
-  claim every i, id in ids_of(@planner.moves()) { id == @last_ended() + 1 + i }
+  claim is_numbered(@planner.moves(), @last_id)
   claim if @homing is :homing {
     @planner.moves().size > 0 and @planner.destination() == @machine.home()
   }
 
-  // Only a tick moves the stage or takes a move from the queue.
-  claim every method except [tick, cancel_moves] {
+  // Only a tick moves the stage, and only that or `take_back` takes a move from the queue.
+  claim every method except [tick, cancel_moves, take_back] {
     @last_ended() == old @last_ended()
       and @planner.position() == old @planner.position()
       and @planner.progress == old @planner.progress
@@ -112,10 +114,28 @@ pub type Stage {
     }
   }
 
-spec fn ids_of(moves: [Move]) -> [Int] { moves.filter_map(move => move.id) }
+// The ids rise along the queue, and skip those of moves that were taken back. Only the first move
+// may have none.
+spec fn is_numbered(moves: [Move], last_id: Int) -> Bool {
+  every i, move in moves {
+    if move.id is some(id) {
+      id <= last_id and every j in i + 1..moves.size { moves[j].id is some(later) and id < later }
+    } else {
+      i == 0
+    }
+  }
+}
 
-// Every move up to this one has left the queue, and every later one is still in it.
-pub spec fn Stage.last_ended(self) -> Int { @last_id - ids_of(@planner.moves()).size }
+// Every move up to this one has been reported, and no later one has. A move that was taken back
+// leaves just a gap in the queue's ids, so it ends as soon as no move is ahead of it.
+pub fn Stage.last_ended(self) -> Int {
+  moves = @planner.moves()
+  next = moves.first()?.id else moves.get(1)?.id
+  if next is some(id) { id - 1 } else { @last_id }
+}
+
+// How many moves are still to be reported, including those that were taken back.
+pub fn Stage.pending_count(self) -> Int { @last_id - @last_ended() }
 
 spec fn is_free(point: Point, machine: Machine, clamps: [Clamp]) -> Bool {
   machine.workspace().contains(point) and every clamp in clamps { not clamp.region.contains(point) }
@@ -232,7 +252,7 @@ pub fn Stage.queue(edit self, order: Order) -> Int fails Refusal {
   if @homing is not :homed { fail :not_homed }
   start = @planner.destination()
   order.check_terms(start, @machine)
-  if @planner.moves().size >= max_queued_moves { fail :queue_full }
+  if @pending_count() >= max_queued_moves { fail :queue_full }
   route = order.shape.course_from(start)
   check_path(route.path, @machine, @clamps)
 
@@ -249,7 +269,7 @@ pub fn Order.check_terms(self, start: Point, machine: Machine) fails Refusal {
 spec fn Stage.is_ready_for(self, order: Order) -> Bool {
   @homing is :homed
     and @mode is not :stopped
-    and @planner.moves().size < 1000
+    and @last_id - @last_ended() < 1000
     and 1 <= order.speed <= @machine.max_speed
     and (order.from is none or order.from == @planner.destination())
 }
@@ -330,6 +350,7 @@ spec fn can_take(legs: [Leg], start: Point, machine: Machine, clamps: [Clamp]) -
 fn Stage.push(edit self, legs: [Leg], has_ids: Bool = true) {
   proved require @homing is not :homing
     and can_take(legs, @planner.destination(), @machine, @clamps)
+    and (has_ids or @planner.moves().size + legs.size == 1)
 
   moves = List.filled_by(
     legs.size,
@@ -343,21 +364,9 @@ fn Stage.push(edit self, legs: [Leg], has_ids: Bool = true) {
   prove every i, move in moves { identical(move.course, legs[i].route) }
   prove suits_motors(moves, @machine)
   prove suits_motors(@planner.moves() + moves, @machine)
-  proof numbered_in_order(moves, @last_id + 1, has_ids)
   @planner.append(moves)
   if has_ids { @last_id += legs.size }
   @survey = none
-}
-
-proof fn numbered_in_order(moves: [Move], first: Int, has_ids: Bool) {
-  require every i, move in moves {
-    if has_ids { move.id is some(id) and id == first + i } else { move.id is none }
-  }
-
-  claim ids_of(moves).size == if has_ids { moves.size } else { 0 }
-  claim every i, id in ids_of(moves) { id == first + i }
-
-  if moves.size > 0 { numbered_in_order(moves[..moves.size - 1], first, has_ids) }
 }
 
 fn Leg.as_move(self, id: Int?, before: Frozen<Course>?, machine: Machine) -> Move {
@@ -375,6 +384,24 @@ fn Leg.as_move(self, id: Int?, before: Frozen<Course>?, machine: Machine) -> Mov
     top_speed: machine.top_speed(@route, @speed),
     corner_speed: if before is some(route) { machine.corner_speed(route, @route) } else { 0 },
   }
+}
+
+// Drops the move `id` and all that are behind it. Returns how many that was, and the reports that
+// are due at once because no move is ahead of them.
+pub fn Stage.take_back(edit self, id: Int) -> (Int, List<Report>) fails Refusal {
+  if not (1 <= id <= @last_id) { fail :no_such_move }
+  if @mode is :stopped { fail :stopped }
+  index = @planner.moves().find_where(move => move.id == id) else fail :too_late
+  count = @planner.moves().size - index
+  ended_before = @last_ended()
+
+  // Homing is one move with two legs, so it has begun if its lift has left the queue.
+  is_home = @homing is :homing
+  if is_home and index == 0 { fail :too_late }
+  if not @planner.cut_short(if is_home { 0 } else { index }) { fail :too_late }
+  if is_home { @homing = :unhomed }
+  @survey = none
+  (count, reports_between(ended_before, @last_ended(), finished: []))
 }
 
 // A clamp can't be put where the stage is, or across any part of a move that hasn't finished.
@@ -479,12 +506,12 @@ pub fn Stage.tick(edit self) -> List<Report> {
   // The controller skips the ticks of a stage that's at rest.
   claim if (old self).is_at_rest() { result.is_empty() and @planner.speed == 0 and @is_at_rest() }
 
-  // The reports are for just the moves that left the queue, in order.
+  // The reports are for just the moves that ended, in order.
   claim @last_id == old @last_id and @last_ended() == old @last_ended() + result.size
   claim every i, report in result { report.id() == old @last_ended() + 1 + i }
 
-  // A move is only done once the stage has covered all of its path, and it's only canceled once a
-  // stop has brought the stage to rest.
+  // A move is only done once the stage has covered all of its path. Unless it was taken back, it's
+  // only canceled once a stop has brought the stage to rest.
   claim every report in result {
     match report {
       :done(id, at) => any i, move in old @planner.moves() {
@@ -492,7 +519,8 @@ pub fn Stage.tick(edit self) -> List<Report> {
           and at == move.course.path.end()
           and (old @planner).distance_to_end_of(i) <= @planner.speed
       }
-      :canceled(_) => @mode is :stopped and @planner.speed == 0 and @planner.moves().is_empty()
+      :canceled(id) => (every move in old @planner.moves() { move.id != id })
+        or (@mode is :stopped and @planner.speed == 0 and @planner.moves().is_empty())
     }
   }
 
@@ -500,11 +528,11 @@ pub fn Stage.tick(edit self) -> List<Report> {
     prove is_free(move.course.path.step_at(move.course.path.length), @machine, @clamps)
   }
 
+  ended_before = @last_ended()
   finished = @planner.tick(is_braking: @mode is not :running)
-  var reports = done_reports(finished)
   if @homing is :homing and @planner.moves().is_empty() { @homing = :homed }
-  if @mode is :stopped and @planner.speed == 0 { reports.append(@cancel_moves()) }
-  reports
+  if @mode is :stopped and @planner.speed == 0 { @cancel_moves() }
+  reports_between(ended_before, @last_ended(), finished)
 }
 
 // Whether the last tick's speed suited each of the moves that it covered any of, and each corner
@@ -519,21 +547,17 @@ spec fn kept_to_limits(moves: [Move], now: Planner, machine: Machine) -> Bool {
   }
 }
 
-fn done_reports(moves: [Move]) -> List<Report> {
-  claim result.map(report => report.id()) == ids_of(moves)
-  claim every report in result {
-    report is :done(id, at) and any move in moves { move.id == id and at == move.course.path.end() }
+// Reports the moves after the id `after`, up to `last`. Any that didn't finish were canceled.
+fn reports_between(after: Int, last: Int, finished: [Move]) -> List<Report> {
+  var reports = List.filled_by(last - after, i => Report.canceled(after + 1 + i))
+  for move in finished {
+    if move.id is some(id) { reports[id - after - 1] = :done(id, move.course.path.end()) }
   }
 
-  moves.filter_map(move => Report.done(try move.id, move.course.path.end()))
+  reports
 }
 
-fn Stage.cancel_moves(edit self) -> List<Report> {
-  claim result.map(report => report.id()) == ids_of(old @planner.moves())
-  claim every report in result { report is :canceled(..) }
-
-  reports = @planner.moves().filter_map(move => Report.canceled(try move.id))
+fn Stage.cancel_moves(edit self) {
   @planner = Planner(@planner.position(), @planner.acceleration)
   if @homing is :homing { @homing = :unhomed }
-  reports
 }
