@@ -68,6 +68,21 @@ pub fn command<R: Owned>(apply: pure fn(edit Stage) -> R fails Refusal uses noth
   })
 }
 
+// Takes back the move `id` and all later ones, and returns how many that was. Call it in a turn.
+pub fn take_back(id: Int) -> Int {
+  shared_state.change(Shared, (controller, tx) => {
+    controller.catch_up(edit tx)
+    controller.take_back(id, edit tx)
+  })
+}
+
+fn Controller.take_back(edit self, id: Int, edit tx: Tx) -> Int {
+  (count, reports) = @stage.take_back(id)
+  for report in reports { @history.record(report) }
+  if not reports.is_empty() { tx.wake_all(move_ended) }
+  count
+}
+
 // Returns where the job would end. It copies just what it needs, since a queue can be large.
 pub fn check_job(name: Str, origin: Point) -> Point {
   job = Jobs.find(name)

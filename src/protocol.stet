@@ -14,6 +14,7 @@ pub type Command =
   | pause
   | resume
   | stop
+  | cancel(id: Int)
   | clamp(Clamp)
   | unclamp(name: Text)
   | clamps
@@ -41,6 +42,7 @@ const usages: List<Text> = [
   "pause",
   "resume",
   "stop",
+  "cancel ID",
   "clamp NAME X,Y,Z X,Y,Z",
   "unclamp NAME",
   "clamps",
@@ -69,6 +71,7 @@ fn read_command(words: [Str]) -> Command? {
     ["pause"] => :pause
     ["resume"] => :resume
     ["stop"] => :stop
+    ["cancel", id] => :cancel(try id.to_int())
     ["clamp", name, a, b] => {
       region = Region.spanning(try Point.read(a), try Point.read(b))
       :clamp(Clamp { name: try read_name(name), region })

@@ -80,7 +80,7 @@ fn Session.take_news(edit self) -> Text? {
 // but that mustn't wait.
 fn takes_a_turn(command: Command) -> Bool {
   match command {
-    :home | :move(_) | :run(..) | :clamp(_) | :unclamp(_) | :forget(_) => true
+    :home | :move(_) | :run(..) | :cancel(_) | :clamp(_) | :unclamp(_) | :forget(_) => true
     :pause | :resume | :stop | :job(..) | :add(..) => false
     :limits | :status | :clamps | :watch | :outcome(_) | :jobs | :check(..) => false
   }
@@ -104,6 +104,7 @@ fn Session.run(edit self, command: Command) -> Text {
     :pause => acknowledge(stage => stage.pause())
     :resume => acknowledge(stage => stage.resume())
     :stop => acknowledge(stage => stage.stop())
+    :cancel(id) => "ok {controller.take_back(id)}"
     :clamp(clamp) => {
       controller.add_clamp(clamp)
       "ok"
