@@ -139,7 +139,7 @@ fn Ideal.length(self) -> F64 {
   total
 }
 
-// A move that was accepted, and hasn't been reported.
+// A move that was accepted, and hasn't been reported or taken back.
 data Promise { id: Int, ideal: Ideal, speed: Int }
 
 // A caller that remembers what it has been promised, and what it has seen.
@@ -147,6 +147,8 @@ pub type Observer {
   pub readonly promises: Deque<Promise> = Deque(),
   pub clamps: Map<Text, Region> = Map(),
   pub readonly position: Point,
+  taken_back: Set<Int> = Set(),  // until they're reported
+  last_reported: Int,
   trail: Trail,
   unrounded: Trail,  // It shows an excess of acceleration that's too small or brief for steps to.
   has_corners: Bool,  // If the moves join smoothly, the stage is allowed no jump between them.
@@ -157,6 +159,7 @@ pub type Observer {
 pub fn Observer.new(stage: Stage, has_corners: Bool = true) -> Observer {
   Observer {
     position: stage.planner.position(),
+    last_reported: stage.last_id - stage.planner.moves().size,
     trail: Trail(stage, rounding),
     unrounded: Trail(stage, float_error),
     has_corners,
@@ -182,6 +185,54 @@ pub fn Observer.await_move(edit self, id: Int, order: Order) {
   @promises.push_back(Promise { id, ideal: Ideal(@destination(), order), speed: order.speed })
 }
 
+// Tries to take a move back, and returns whether it could. That has to work just when a pause would
+// have kept the stage out of that move.
+pub fn Observer.take_back(edit self, edit stage: Stage, id: Int) -> ignorable Bool {
+  is_in_time = @promises.any(promise => promise.id == id) and pauses_short_of(stage, id)
+  (count, reports) = stage.take_back(id) catch refusal {
+    expect match refusal {
+      :no_such_move => id > @last_reported + @promises.size + @taken_back.size
+      :stopped => stage.mode is :stopped
+      else => refusal is :too_late and not is_in_time
+    }
+
+    return false
+  }
+
+  expect is_in_time and count == @promises.count(promise => promise.id >= id)
+  for _ in 0..count {
+    @taken_back.add((@promises.pop_back() else panic("it was counted")).id)
+  }
+
+  expect @check_off(reports).is_empty()
+  true
+}
+
+fn pauses_short_of(take stage: Stage, id: Int) -> Bool {
+  stage.pause()
+  while stage.planner.speed > 0 { _ = stage.tick() }
+  index = stage.planner.moves().find_where(move => move.id == id) else return false
+  index > 0 or stage.planner.progress == 0
+}
+
+// Sees that the reports are in order, and that none is overdue for a move that was taken back.
+// Returns those for the other moves.
+fn Observer.check_off(edit self, reports: [Report]) -> List<Report> {
+  var others = List<Report>()
+  for report in reports {
+    @last_reported += 1
+    expect report.id() == @last_reported
+    if @taken_back.swap_remove(report.id()) {
+      expect report is :canceled(_)
+    } else {
+      others.push(report)
+    }
+  }
+
+  expect not @taken_back.has(@last_reported + 1)
+  others
+}
+
 fn Observer.is_fair(self, refusal: Refusal, ideal: Ideal, stage: Stage) -> Bool {
   margin = ideal.length() / F64(samples) + rounding
   match refusal {
@@ -197,7 +248,7 @@ fn Observer.is_fair(self, refusal: Refusal, ideal: Ideal, stage: Stage) -> Bool 
 pub fn Observer.watch_tick(edit self, edit stage: Stage) {
   fastest = @promises.first()?.speed else 0
   longest_tick = F64(fastest) / 1000.0 + 2.0 * rounding
-  reports = stage.tick()
+  reports = @check_off(stage.tick())
   now = stage.planner.position()
   expect distance(now, @position) <= longest_tick
   expect stage.machine.workspace().contains(now)
@@ -246,6 +297,6 @@ pub fn Observer.watch_tick(edit self, edit stage: Stage) {
 pub fn Observer.watch_to_the_end(edit self, edit stage: Stage) {
   if stage.mode is :paused { stage.resume() }
   while not stage.is_at_rest() { @watch_tick(edit stage) }
-  expect @promises.is_empty()
+  expect @promises.is_empty() and @taken_back.is_empty()
   for _ in 0..settling_ticks { @watch_tick(edit stage) }
 }

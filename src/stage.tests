@@ -522,7 +522,7 @@ fn run_random_session(machine: Machine, edit rng: random.Rng) {
   var stage = homed_at(at(inset, inset, machine.travel.z - scaled(10_000, machine)), machine)
   var observer = Observer(stage)
   for turn in 0..80 {
-    match rng.below(21) {
+    match rng.below(23) {
       0 => stage.pause()
       1 => stage.stop()
       2..=4 => stage.resume() catch _ {}
@@ -539,6 +539,7 @@ fn run_random_session(machine: Machine, edit rng: random.Rng) {
         (first, _) = stage.run_job(job_of(orders, machine)) catch _ { continue }
         for i, order in orders { observer.await_move(first + i, shifted(order, origin)) }
       }
+      21 | 22 => observer.take_back(edit stage, max(stage.last_id + 1 - rng.below(8), 1))
       else => observer.send(edit stage, any_order(edit rng, observer.destination(), machine))
     }
   }
@@ -889,4 +890,28 @@ test "moves that were taken back fill the queue until they're reported" {
   expect stage.run_job(jogs(49_001, at(1, 0, 0))) fails :queue_full
   while stage.tick().is_empty() {}
   expect stage.go(:jog(at(1, 0, 0))) == 1003
+}
+
+// A random session is seldom fast enough to need several moves to stop in.
+test "every rule holds when moves are taken back at the last moment" (seed: u32) {
+  var rng = random.new(seed)
+  machine = each(machines)
+  inset = scaled(15_000, machine)
+  var stage = homed_at(at(inset, inset, machine.travel.z - scaled(10_000, machine)), machine)
+  var observer = Observer(stage)
+  for _ in 0..3 {
+    piece = at(max(scaled(1 + rng.below(1000), machine), 1), 0, 0)
+    for _ in 0..40 {
+      observer.send(edit stage, Order { shape: :jog(piece), speed: machine.max_speed })
+    }
+
+    for _ in 0..rng.below(400) { observer.watch_tick(edit stage) }
+    var id = stage.last_ended()
+    while id <= stage.last_id and not observer.take_back(edit stage, id) { id += 1 }
+    for _ in 0..rng.below(3) {
+      observer.send(edit stage, any_order(edit rng, observer.destination(), machine))
+    }
+  }
+
+  observer.watch_to_the_end(edit stage)
 }
