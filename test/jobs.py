@@ -167,6 +167,38 @@ def watcher_runs_jobs_in_a_burst(job):
         assert line == f"done {id} 0,0,0", line
 
 
+def cancel_most_of_a_job(job):
+    job.stop_and_go_to("45000,10000,49000")
+    job.store("long", "jog 5,0,0 100000")
+    first = int(job.status()["ended"]) + 1
+    last = first + LARGEST - 1
+    watcher = Caller()
+    watcher.expect("watch", "ok")
+    job.expect("pause", "ok")
+    job.expect("run long", f"ok {first} {last}")
+    job.expect(f"cancel {first + 100}", "ok 49900")
+    job.expect("jog 0,0,1 1000", "error queue-full")
+    job.expect("resume", "ok")
+    for n in range(100):
+        assert watcher.receive() == f"done {first + n} {45005 + 5 * n},10000,49000"
+    for id in range(first + 100, last + 1):
+        assert watcher.receive() == f"canceled {id}"
+    job.expect("jog 0,0,1 1000", f"ok {last + 1}")
+    assert watcher.receive() == f"done {last + 1} 45500,10000,49001"
+
+
+def cancel_during_check(job, operator):
+    job.stop_and_go_to(RINGS_START)
+    job.expect("pause", "ok")
+    jog = int(job.ask("jog 0,0,-1000 1000").split()[1])
+    job.send("clamps", "run fewer")
+    assert job.receive().startswith("ok")
+    time.sleep(0.1)
+    operator.expect(f"cancel {jog}", "ok 49001")
+    assert job.receive() == f"ok {jog + 1} {jog + 49_000}"
+    assert operator.status()["queued"] == "0"
+
+
 def peak_megabytes(server):
     with open(f"/proc/{server.pid}/status") as status:
         return next(int(line.split()[1]) for line in status if line.startswith("VmHWM")) / 1000
@@ -201,6 +233,8 @@ def main():
         stop_during_check(job, operator)
         clamp_during_check(job, operator)
         watcher_runs_jobs_in_a_burst(job)
+        cancel_most_of_a_job(job)
+        cancel_during_check(job, operator)
         assert peak_megabytes(server) < 500
         shutdown_during_check(job, server)
     finally:
