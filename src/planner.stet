@@ -143,6 +143,7 @@ pub fn Planner.cut_short(edit self, count: Size) -> Bool {
 
   claim @position() == old @position() and @speed == old @speed
 
+  proof cutting_only_adds_an_end(@moves(), count, @acceleration)
   plan = Plan.of(@moves()[..count], @acceleration)
   if ramp.braking_distance(@speed, @acceleration) > plan.reaches[0] - @progress { return false }
   @plan = plan
@@ -215,4 +216,14 @@ proof fn appending_keeps_reach(moves: [Move], added: [Move], acceleration: Accel
   claim reach_of(moves + added, acceleration) >= reach_of(moves, acceleration)
 
   if moves.size > 1 { appending_keeps_reach(moves[1..], added, acceleration) }
+}
+
+proof fn cutting_only_adds_an_end(moves: [Move], count: Int, acceleration: Acceleration) {
+  require 0 <= count <= moves.size
+  claim reach_of(moves[..count], acceleration)
+    == min(reach_of(moves, acceleration), moves[..count].sum(move => move.course.path.length))
+
+  if count > 1 {
+    cutting_only_adds_an_end(moves[1..], count - 1, acceleration)
+  }
 }

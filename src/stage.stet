@@ -83,9 +83,10 @@ pub type Stage {
     }
   }
 
-  claim is_numbered(@planner.moves(), @last_id)
+  claim @last_id >= 0 and is_numbered(@planner.moves(), @last_id)
   claim if @homing is :homing {
-    @planner.moves().size > 0 and @planner.destination() == @machine.home()
+    @planner.destination() == @machine.home()
+      and (@planner.moves().size == 1 or (@planner.moves() is [lift, _] and lift.id is none))
   }
 
   // Only a tick moves the stage, and only that or `take_back` takes a move from the queue.
@@ -95,6 +96,13 @@ pub type Stage {
       and @planner.progress == old @planner.progress
       and @planner.speed == old @planner.speed
       and identical(@planner.moves().first_items(old @planner.moves().size), old @planner.moves())
+  }
+
+  // Each new id is that of a queued move, so only `take_back` leaves a gap.
+  claim every method {
+    added = @last_id - old @last_id
+    0 <= added <= @planner.moves().size
+      and every i, move in @planner.moves().last_items(added) { move.id == old @last_id + 1 + i }
   }
 
   // Only `remove_clamp` forgets a clamp, and only `resume` ends a pause or a stop.
@@ -119,7 +127,8 @@ pub type Stage {
 spec fn is_numbered(moves: [Move], last_id: Int) -> Bool {
   every i, move in moves {
     if move.id is some(id) {
-      id <= last_id and every j in i + 1..moves.size { moves[j].id is some(later) and id < later }
+      1 <= id <= last_id
+        and every j in i + 1..moves.size { moves[j].id is some(later) and id < later }
     } else {
       i == 0
     }
@@ -129,6 +138,12 @@ spec fn is_numbered(moves: [Move], last_id: Int) -> Bool {
 // Every move up to this one has been reported, and no later one has. A move that was taken back
 // leaves just a gap in the queue's ids, so it ends as soon as no move is ahead of it.
 pub fn Stage.last_ended(self) -> Int {
+  claim every move in @planner.moves() {
+    if move.id is some(id) { result < id }
+  }
+
+  claim result == @last_id or any move in @planner.moves() { move.id == result + 1 }
+
   moves = @planner.moves()
   next = moves.first()?.id else moves.get(1)?.id
   if next is some(id) { id - 1 } else { @last_id }
@@ -389,6 +404,39 @@ fn Leg.as_move(self, id: Int?, before: Frozen<Course>?, machine: Machine) -> Mov
 // Drops the move `id` and all that are behind it. Returns how many that was, and the reports that
 // are due at once because no move is ahead of them.
 pub fn Stage.take_back(edit self, id: Int) -> (Int, List<Report>) fails Refusal {
+  claim if fails { identical(self, old self) } else { @clamps == old @clamps }
+  claim succeeds == (old @mode is not :stopped and (old self).can_keep_out_of(id))
+  claim @mode == old @mode and @last_id == old @last_id
+  claim @planner.position() == old @planner.position()
+    and @planner.progress == old @planner.progress
+    and @planner.speed == old @planner.speed
+
+  // The moves ahead of it stay as they were, and no other does.
+  claim identical(@planner.moves(), (old @planner.moves()).first_items(@planner.moves().size))
+  claim if succeeds and old @homing is not :homing {
+    spec kept = @planner.moves().size
+    (old @planner.moves()).get(kept)?.id == id
+      and result.0 == old @planner.moves().size - kept
+      and @planner.destination() == (old @planner.moves())[kept].course.path.start()
+      and @homing == old @homing
+  }
+
+  claim if succeeds and old @homing is :homing {
+    @planner.moves().is_empty() and @homing is :unhomed
+  }
+
+  // The stage hasn't begun what it dropped, and no later move is left for it to travel.
+  claim if succeeds and @planner.moves().is_empty() { old @planner.progress == 0 }
+  claim if succeeds {
+    every move in @planner.moves() { move.id is none or (move.id is some(other) and other < id) }
+  }
+
+  claim if succeeds {
+    @last_ended() == old @last_ended() + result.1.size and every i, report in result.1 {
+      report is :canceled(canceled) and canceled == old @last_ended() + 1 + i and canceled >= id
+    }
+  }
+
   if not (1 <= id <= @last_id) { fail :no_such_move }
   if @mode is :stopped { fail :stopped }
   index = @planner.moves().find_where(move => move.id == id) else fail :too_late
@@ -402,6 +450,18 @@ pub fn Stage.take_back(edit self, id: Int) -> (Int, List<Report>) fails Refusal 
   if is_home { @homing = :unhomed }
   @survey = none
   (count, reports_between(ended_before, @last_ended(), finished: []))
+}
+
+// Whether the move is queued, and the stage could still come to rest without any part of it.
+spec fn Stage.can_keep_out_of(self, id: Int) -> Bool {
+  any i, move in @planner.moves() {
+    move.id == id
+      and if @homing is :homing {
+        i > 0 and @planner.can_stop_within(0)
+      } else {
+        @planner.can_stop_within(i)
+      }
+  }
 }
 
 // A clamp can't be put where the stage is, or across any part of a move that hasn't finished.
@@ -549,6 +609,19 @@ spec fn kept_to_limits(moves: [Move], now: Planner, machine: Machine) -> Bool {
 
 // Reports the moves after the id `after`, up to `last`. Any that didn't finish were canceled.
 fn reports_between(after: Int, last: Int, finished: [Move]) -> List<Report> {
+  proved require after <= last and every move in finished {
+    if move.id is some(id) { after < id <= last }
+  }
+
+  claim result.size == last - after
+  claim every i, report in result { report.id() == after + 1 + i }
+  claim every report in result {
+    match report {
+      :done(id, at) => any move in finished { move.id == id and at == move.course.path.end() }
+      :canceled(id) => every move in finished { move.id != id }
+    }
+  }
+
   var reports = List.filled_by(last - after, i => Report.canceled(after + 1 + i))
   for move in finished {
     if move.id is some(id) { reports[id - after - 1] = :done(id, move.course.path.end()) }
