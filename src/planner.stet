@@ -187,6 +187,7 @@ pub fn Planner.tick(edit self, is_braking: Bool) -> List<Move> {
   while @finished < @plan.moves.size and @progress >= @plan.moves[@finished].course.path.length {
     spec left = @plan.moves[@finished..]
 
+    // Passing a move's end loses no distance, and leaves room to stop and a speed that suits.
     invariant left.sum(move => move.course.path.length) - @progress == old @distance_left() - @speed
     invariant distance_to_stop(@speed, @acceleration) <= reach_of(left, @acceleration) - @progress
     invariant if left.size > 0 { @speed <= max(left[0].top_speed, @acceleration) }

@@ -377,7 +377,6 @@ fn Stage.push(edit self, legs: [Leg], has_ids: Bool = true) {
   )
 
   prove every i, move in moves { identical(move.course, legs[i].route) }
-  prove suits_motors(moves, @machine)
   prove suits_motors(@planner.moves() + moves, @machine)
   @planner.append(moves)
   if has_ids { @last_id += legs.size }
