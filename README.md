@@ -56,6 +56,7 @@ steps, and SPEED is in steps a second. All callers share one stage and one queue
 | `pause` | Brakes along the path, and keeps the queue | |
 | `stop` | Brakes along the path, cancels what's left, and refuses moves until `resume` | |
 | `resume` | Ends a pause or a stop | |
+| `cancel ID` | Takes back that move and all that are queued after it | how many it took back |
 | `clamp NAME X,Y,Z X,Y,Z` | Marks a clamp by two opposite corners | |
 | `unclamp NAME` | Removes a clamp | |
 | `clamps` | Lists the clamps | `NAME=X,Y,Z:X,Y,Z` for each |
@@ -86,12 +87,13 @@ a refused one starts from a place that you didn't plan for.
 | `bad-speed` | SPEED isn't from 1 to `--max-speed` |
 | `bad-arc` | The ends aren't on one circle around the center |
 | `wrong-start` | The queue doesn't end at `from` |
-| `queue-full` | 1,000 or more moves are queued, or a run would make it over 50,000. Send it again when some have ended. |
+| `queue-full` | 1,000 or more moves are pending, or a run would make it over 50,000. Send it again when some have ended. |
 | `in-the-way` | The new clamp is on the stage, or on a move that hasn't finished |
 | `name-taken`, `no-such-clamp`, `too-many-clamps` | Clamps have unique names, and there can be 256 |
 | `name-taken`, `no-such-job`, `too-many-jobs` | Jobs have unique names, and there can be 16 |
 | `job-full`, `incomplete` | A job takes just COUNT moves, and can't be checked or run with fewer |
 | `out-of-travel move N`, `crosses-clamp NAME move N` | The first of a job's moves that isn't allowed |
+| `too-late` | The move has begun, ended or been taken back, or the stage is too fast to stop short of it |
 | `no-such-move`, `forgotten` | The id was never given out, or isn't among the last 100,000 to end |
 | `usage …` | The command is written wrongly |
 | `unknown-command`, `line-too-long`, `server-full`, `fell-behind` | These close the connection. The last is for a watcher that's 100,000 reports behind. |
@@ -120,7 +122,20 @@ are ordinary moves, with nobody else's among them.
 A large job takes a while to check: about 3 seconds for 50,000 circles of radius 90,000, and two
 minutes for 50,000 of the largest with 250 clamps just inside them. `pause`, `stop` and `status` don't
 wait for that. While a `run` or a `clamp` is being checked, other callers' moves, `home`, `run`,
-`clamp`, `unclamp` and `forget` wait their turn, so keep a connection free for `stop`.
+`cancel`, `clamp`, `unclamp` and `forget` wait their turn, so keep a connection free for `stop`.
+
+## Taking moves back
+
+`cancel` drops the end of the queue, whoever sent it, and lets the rest finish. It works while the stage
+is moving or paused, but not during a stop. The queue then ends where the first move that was taken
+back would have started, and new moves go on from there with new ids.
+
+A move that was taken back is reported as `canceled` once the moves before it have ended. Until then
+it's `pending`, and counts in `queued` and toward `queue-full`. A stage whose `home` is taken back
+isn't homed.
+
+A moving stage needs room to brake: 12,450 steps at the default top speed. It's `too-late` for a move
+that starts within that distance, even though it hasn't begun. Try a later id.
 
 ## What's proved
 
@@ -143,6 +158,12 @@ These hold on every machine that the options allow, for the commands as they wer
   queued moves hold for them too, however many there are and whatever other callers did during the
   check. A run is refused unless the stage is homed and not stopped, and has room for all of it. That a
   safe job is accepted, which refusal an unsafe one gets, and the verdict of `check` are only tested.
+- **Taking back.** A refused `cancel` changes nothing. It's accepted just when the stage isn't stopped,
+  the move is still queued and hasn't begun, and braking at once would keep the stage out of it. That
+  move and all later ones then leave the queue, so the stage travels no part of them. The earlier ones
+  stay as they were, and the other rules here still hold for them and for new moves. A stage whose
+  `home` is taken back isn't homed. Which refusal a `cancel` gets, the count for a `home`, and that
+  `cancel` waits its turn are only tested.
 - **Homing.** The stage starts unhomed, and only comes to count as homed when it's on the home step
   with nothing queued. Homing goes straight up before it goes sideways, and is refused during a stop.
 - **Stopping in time.** The stage can always stop by the end of its queue. Its speed along the path
@@ -155,9 +176,10 @@ These hold on every machine that the options allow, for the commands as they wer
 - **Pauses.** A pause brakes, skips none of the path and drops no move. A pause or a stop lasts until
   `resume`, which always ends it once the stage is at rest. A stop cancels the queue where the stage
   comes to rest. Otherwise it never stalls.
-- **Reports.** Each move that leaves the queue is recorded once, in the order of the ids. It's `done`,
-  with its own step, only when all of its path has been traveled, and `canceled` only when a stop has
-  brought the stage to rest. Looking a report up, and sending it, are only tested.
+- **Reports.** Each move that leaves the queue is recorded once, in the order of the ids, as soon as no
+  move is ahead of it. It's `done`, with its own step, only when all of its path has been traveled, and
+  `canceled` only if it was taken back or a stop has brought the stage to rest. Looking a report up, and
+  sending it, are only tested.
 
 The proofs about a line's length, corners and curves allow one part in a million for rounding. None of
 this rules out a panic.
@@ -174,9 +196,12 @@ this rules out a panic.
 - Tested: that looking ahead wastes no time, and that corners and curves are no slower than they need
   to be.
 - Tested: a job gets the same verdicts, and makes the same motion, as its moves would singly.
-- Tested on the built server: jobs of 50,000 moves, the 200 ms for `pause`, `stop` and `status` during
-  a check, and the 500 MB for a job of 50,000 circles of radius 90,000. Measured by hand: with 16 full
-  jobs stored, and 50,000 of the largest circles running, the server takes 230 MB.
+- Tested from outside: `cancel` works just when a pause would have kept the stage out of that move, and
+  the motion keeps to its limits when moves are taken back at the last moment.
+- Tested on the built server: jobs of 50,000 moves, taking most of one back, the 200 ms for `pause`,
+  `stop` and `status` during a check, and the 500 MB for a job of 50,000 circles of radius 90,000.
+  Measured by hand: with 16 full jobs stored, and 50,000 of the largest circles running, the server
+  takes 230 MB.
 - Tested: the protocol and each of its errors, watchers, keeping time with the clock, and callers who
   act at once. The scripts in test/ run the built server at its largest sizes, and when it's full.
 - Checked at run time, as well as proved: each report is for the move after the last one.
