@@ -139,50 +139,57 @@ that starts within that distance, even though it hasn't begun. Try a later id.
 
 ## What's proved
 
-These hold on every machine that the options allow, for the commands as they were parsed.
+These hold on every machine that the options allow. They're about what the stage does when a command
+reaches it, which may be long after it was sent if it had to wait for a slow check. The server around
+the stage is only tested: reading a command, making it wait its turn, passing it to the stage, sending
+the answer, and keeping time with the clock. No proof rules out a panic, which is an internal error
+that ends a connection or the server.
 
 - **Steps.** A move's path ends on exactly the step that was asked for, and starts on the step where
   the one before it ends. When the queue runs dry, the stage is on the last move's step.
 - **Shapes.** On a line or a jog, each axis is always within half a step of the straight way. An arc
-  follows the chords that were worked out for that order. That they lie on its circle is only tested.
+  follows the short straight pieces that were worked out for it. That they lie on its circle is only
+  tested.
 - **Clamps.** The stage is never in a clamp or outside its travel, and neither is any part of a queued
-  path. A clamp stays until it's removed by name, and is then gone. That a clamp that's out of the way
-  is accepted is only tested.
-- **Refusals.** A refused move changes nothing. A line, jog or arc is refused unless the stage is homed
-  and not stopped, the queue has room, and its speed and `from` are right. A line or a jog is then
-  accepted if the box between its ends is inside the travel and clear of clamps. That other safe moves
-  are accepted, including `home`, is only tested.
-- **Jobs.** A refused `add` or `run` changes nothing. An accepted run queues all of its job's moves
-  behind the others, with consecutive ids. Each ends on exactly its stored step plus the step where the
-  queue ended, has its stored shape, and is no faster than its stored speed. The other rules here about
-  queued moves hold for them too, however many there are and whatever other callers did during the
-  check. A run is refused unless the stage is homed and not stopped, and has room for all of it. That a
-  safe job is accepted, which refusal an unsafe one gets, and the verdict of `check` are only tested.
-- **Taking back.** A refused `cancel` changes nothing. It's accepted just when the stage isn't stopped,
-  the move is still queued and hasn't begun, and braking at once would keep the stage out of it. That
-  move and all later ones then leave the queue, so the stage travels no part of them. The earlier ones
-  stay as they were, and the other rules here still hold for them and for new moves. A stage whose
-  `home` is taken back isn't homed. Which refusal a `cancel` gets, the count for a `home`, and that
-  `cancel` waits its turn are only tested.
+  path. A clamp stays until it's removed by name, and is then gone. Accepting a clamp that's out of the
+  way is only tested.
+- **Refusals.** A refused move, `add`, `run` or `cancel` changes nothing. A line, jog or arc is refused
+  unless the stage is homed and not stopped, the queue has room, and its speed and `from` are right. A
+  line or a jog is then accepted if the box between its ends is inside the travel and clear of clamps.
+  Accepting other safe moves, including `home`, is only tested.
+- **Jobs.** A run is refused unless, when its check ends, the stage is homed, isn't stopped and has room
+  for all of it. An accepted run queues all of its job's moves behind the others, with consecutive ids.
+  Each ends on exactly its stored step, measured from where the queue ended. It has its stored shape,
+  and is no faster than its stored speed. The other rules here hold for these moves too, whatever other
+  callers did during the check. Accepting a safe job, which refusal an unsafe one gets, and the verdict
+  of `check` are only tested.
+- **Taking back.** A `cancel` is accepted just when the stage isn't stopped, the move hasn't begun or
+  been taken back already, and braking at once would keep the stage out of it. The stage then travels
+  no part of that move or of those behind it. The earlier moves stay as they were, and the other rules
+  here still hold. A stage whose `home` is taken back isn't homed. Which refusal a `cancel` gets, and
+  that a `home` counts as one move in its answer, are only tested.
 - **Homing.** The stage starts unhomed, and only comes to count as homed when it's on the home step
   with nothing queued. Homing goes straight up before it goes sideways, and is refused during a stop.
 - **Stopping in time.** The stage can always stop by the end of its queue. Its speed along the path
   keeps to the acceleration limit in every millisecond, including in a pause or a stop.
-- **Speed.** It's never faster along a path than the move asked for, or than `--max-speed`, even when
-  homing. A line's path is no shorter than the distance between its ends. An arc's length is only tested.
+- **Speed.** The stage is never faster along a path than the move asked for, or than `--max-speed`, even
+  when homing. That goes by the path's length, which is proved to be long enough for a line, and only
+  tested for an arc. Unless it's paused or stopped, a stage with moves to make never stands still. That
+  it gets up to the speed that was asked for is only tested.
 - **Corners and curves.** Each corner between queued moves changes the velocity by no more than
-  `--corner-jump`, even at a crawl. Turning on an arc takes no more than 3/5 of `--acceleration`. Both
-  go by the headings and the radius that were worked out for those moves, and those are only tested.
-- **Pauses.** A pause brakes, skips none of the path and drops no move. A pause or a stop lasts until
-  `resume`, which always ends it once the stage is at rest. A stop cancels the queue where the stage
-  comes to rest. Otherwise it never stalls.
-- **Reports.** Each move that leaves the queue is recorded once, in the order of the ids, as soon as no
-  move is ahead of it. It's `done`, with its own step, only when all of its path has been traveled, and
-  `canceled` only if it was taken back or a stop has brought the stage to rest. Looking a report up, and
-  sending it, are only tested.
+  `--corner-jump`. Turning on an arc takes no more than 3/5 of `--acceleration`. Both go by the
+  directions and the radius that were worked out for those moves. Working those out is only tested, and
+  so is what several corners add up to when they come close together.
+- **Pauses and stops.** A pause brakes, skips none of the path and drops no move. A stop brakes, and
+  cancels the queue where the stage comes to rest. Each lasts until `resume`, which always ends a pause,
+  and ends a stop once the queue has been canceled. This covers only moves that were already accepted:
+  a move or a `run` that's still waiting for its answer may be accepted after the `resume`.
+- **Reports.** The stage makes one report for each move, in the order of the ids, as soon as that move
+  and those before it have ended. It's `done`, with its own step, only when all of its path has been
+  traveled, and `canceled` only if it was taken back or a stop has brought the stage to rest. Storing
+  the reports, and getting them to watchers and to `outcome`, are only tested.
 
-The proofs about a line's length, corners and curves allow one part in a million for rounding. None of
-this rules out a panic.
+The proofs about a line's length, corners and curves allow one part in a million for rounding.
 
 ## What's only tested, or checked at run time
 
