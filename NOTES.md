@@ -1,7 +1,7 @@
 # Notes
 
 ## Open questions about the spec
-- **Is it `too-late` to take back a move that the stage can't stop short of?** The ticket names moves that have begun, ended or been taken back. But a moving stage may also be too near a move to brake before it, and then it would have to travel part of that move or break rule 3. So that `cancel` is refused as `too-late`, and a later id may still work. The alternative is to take back just the moves beyond the braking distance, which would cut part of a copy while answering `ok`.
+None.
 
 ## Rules that must always hold
 1. A finished move lands on exactly the step that I asked for, however many came before it.
@@ -21,7 +21,7 @@
 15. A refused `cancel` changes nothing.
 
 ## Other rules that a user would notice
-- A corner may change the velocity at once, by no more than `--corner-jump`. The acceleration limit covers everything else. By default a right angle changes it by 3,500 steps a second.
+- A corner may change the velocity at once, by no more than `--corner-jump`. The acceleration limit covers everything else. By default a right angle changes it by 5,000 steps a second, which is 3,500 on each axis.
 - A step is the same length on all three axes. The defaults suit steps of one micrometer.
 - There's no sign-in, so anyone who can reach the port may drive the stage.
 - Nothing outlives a restart. A restarted stage isn't homed, has no clamps and no jobs, and its ids begin at 1 again.
@@ -38,6 +38,8 @@
 - Homing runs at half of `--max-speed`, and is checked against the clamps from where the simulated table really is. A stage whose homing is stopped or taken back isn't homed, even if it was before. A `home` has begun once its lift has.
 - `check` goes by the job and the clamps as they were when it began. A `run` is refused as `stopped` if a stop cancels moves during its check, even if the stage has been resumed by then, since the queue no longer ends where the job was to start.
 - Commands that could spoil a slow check wait for it: moves, `home`, `run`, `cancel`, `clamp`, `unclamp` and `forget`. A connection is answered in order, so a `stop` that's sent behind one of those waits too.
+- A `run` goes ahead if its caller leaves during the check, so sending it again queues a second copy.
+- It's `too-late` to take back a move that the stage can't stop short of, even though it hasn't begun. None of the later moves are taken back either.
 - A `cancel` that has waited goes by the queue as it is when its turn comes. It takes back the run that it waited for too, and may be `too-late` by then.
 - A job's arc whose center lands beyond ±10,000,000 is refused as `out-of-travel`, even if its curve is inside the travel.
 - A job's arc that ends within ±10,000,000 is stored however far it bulges. `check` and `run` refuse it.
