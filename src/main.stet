@@ -27,6 +27,11 @@ data Options is cli.Cli {
 
 // The exit code is 2 for a bad option, and 1 for any other failure.
 fn main() {
+  with Turns = Semaphore(1) { serve() }
+}
+
+// A test can provide `Turns` itself, and take a turn in place of a slow check.
+fn serve() {
   Options { listen, travel, max_speed, acceleration, corner_jump, start } =
     cli.read<Options>("stage")
   machine = Machine { travel, max_speed, acceleration, corner_jump }
@@ -35,7 +40,7 @@ fn main() {
     fail cli.invalid("stage", "--start is outside --travel")
   }
 
-  with Shared = controller.new(Stage(machine, position)), Jobs = JobStore(), Turns = Semaphore(1) {
+  with Shared = controller.new(Stage(machine, position)), Jobs = JobStore() {
     has_listened = listener.serve(
       listen.host,
       listen.port,

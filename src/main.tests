@@ -663,3 +663,42 @@ test "a cancel that races a run takes back all of it, or lets it start from the 
       | ("ok 1", "10,10,50000 5")
   })
 }
+
+// The tests below are about commands that are held up.
+
+// A check takes no time here, so the test holds commands up by taking a turn itself. test/stops.py
+// has real checks. The job is `peck`, the stage is idle at 20000,100000,45000, and the next move
+// is 3.
+fn with_shared_turns(scenario: fn()) {
+  scenarios.run(exit_code_of_serve, settings: ["--listen", "127.0.0.1:8090"], () => {
+    expect ask(
+      "setup",
+      "job peck 2\nadd peck jog 0,0,-1000 20000\nadd peck jog 0,0,1000 20000\nhome",
+    ) == "ok\nok 1\nok 2\nok 1"
+    wait(5s)
+    expect ask("setup", "line 20000,100000,45000 100000") == "ok 2"
+    wait(2s)
+    expect ask("watcher", "watch") == "ok"
+    scenario()
+  })
+}
+
+fn exit_code_of_serve() -> u8 {
+  serve() catch _ { return 1 }
+  0
+}
+
+fn during_a_check(steps: fn()) { semaphore.with_permit(Turns, steps) }
+
+test "a command that waits its turn is held up until the check ends"
+    with scenarios, Turns = Semaphore(1) {
+  with_shared_turns(() => {
+    during_a_check(() => {
+      expect ask("a", "clamps\nrun peck\nclamps") == "ok"
+      expect ask("b", "pause\nresume") == "ok\nok"
+    })
+
+    expect receive("a") == "ok 3 4\nok\n"
+    expect reports_within(1s) == ["done 3 20000,100000,44000", "done 4 20000,100000,45000"]
+  })
+}
