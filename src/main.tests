@@ -702,3 +702,20 @@ test "a command that waits its turn is held up until the check ends"
     expect reports_within(1s) == ["done 3 20000,100000,44000", "done 4 20000,100000,45000"]
   })
 }
+
+test "a move that's waiting doesn't get past a stop, though the stage has been resumed"
+    with scenarios, Turns = Semaphore(1) {
+  with_shared_turns(() => {
+    expect ask("a", "jog 10000,0,0 1000") == "ok 3"
+    during_a_check(() => {
+      expect ask("c", "run peck\njog 0,0,-1000 20000") == ""
+      expect ask("b", "stop") == "ok"
+      expect ask("d", "home") == ""
+      expect ask("b", "resume") == "ok"
+    })
+
+    expect receive("c") == "error stopped\nerror stopped\n" and receive("d") == "error stopped\n"
+    expect reports_within(1s) == ["canceled 3"]
+    expect ask("c", "line 20000,100000,45000 100000") == "ok 4"
+  })
+}

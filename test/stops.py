@@ -1,0 +1,139 @@
+#!/usr/bin/env python3
+"""Stops the built server's stage while real checks hold commands up. The cases run in order."""
+import contextlib
+import os
+import select
+import socket
+import subprocess
+import time
+
+PORT = int(os.environ["PORT"])
+START = "20000,100000,45000"
+PLUNGE = "jog 0,0,-1000 20000"
+LIFT = "jog 0,0,1000 20000"
+STOPPED = "error stopped"
+
+
+class Caller:
+    def __init__(self):
+        self.socket = socket.create_connection(("127.0.0.1", PORT), timeout=120)
+        self.socket.setsockopt(socket.IPPROTO_TCP, socket.TCP_NODELAY, 1)
+        self.unread = b""
+        self.reports = []
+
+    def send(self, *lines):
+        self.socket.sendall("".join(f"{line}\n" for line in lines).encode())
+
+    def receive(self):
+        """Returns the next reply, or None if the connection closed. It sets reports aside."""
+        while True:
+            while b"\n" not in self.unread:
+                if not (more := self.socket.recv(65536)):
+                    return None
+                self.unread += more
+            line, self.unread = self.unread.split(b"\n", 1)
+            if not line.startswith((b"done ", b"canceled ")):
+                return line.decode()
+            self.reports.append(line.decode())
+
+    def is_waiting(self):
+        return not self.unread and not select.select([self.socket], [], [], 0)[0]
+
+    def expect_replies(self, *expected):
+        replies = tuple(self.receive() for _ in expected)
+        assert replies == expected, f"got {replies}, and not {expected}"
+
+    def expect(self, line, expected):
+        self.send(line)
+        self.expect_replies(expected)
+
+    def status(self):
+        self.send("status")
+        return dict(field.split("=") for field in self.receive().split()[1:])
+
+    def wait_until(self, state):
+        deadline = time.monotonic() + 60
+        while self.status()["state"] != state:
+            assert time.monotonic() < deadline, f"the stage was never {state}"
+            time.sleep(0.005)
+
+    def expect_reports_by_idle(self, *expected):
+        self.wait_until("idle")
+        self.status()  # The last reports may follow the reply that says it's idle.
+        assert tuple(self.reports) == expected, f"got {self.reports}, and not {expected}"
+        self.reports = []
+
+    def stop_and_resume(self):
+        self.expect("stop", "ok")
+        self.wait_until("stopped")
+        self.expect("resume", "ok")
+
+    def go_back(self, id):
+        self.expect(f"line {START} 100000", f"ok {id}")
+        self.wait_until("idle")
+
+
+@contextlib.contextmanager
+def during_check(caller):
+    time.sleep(0.1)
+    yield
+    assert caller.is_waiting(), "the check ended too soon"
+
+
+@contextlib.contextmanager
+def new_server():
+    command = [os.environ["PROGRAM"], "--listen", f"127.0.0.1:{PORT}"]
+    server = subprocess.Popen(command, stdout=subprocess.PIPE)
+    try:
+        assert server.stdout.readline().startswith(b"listening on ")
+        a, b, c, d = (Caller() for _ in range(4))
+        a.expect("home", "ok 1")
+        a.wait_until("idle")
+        a.go_back(2)
+        a.expect("job rings 49000", "ok")
+        for first in range(1, 49_000, 1000):
+            a.send(*["add rings arc cw 0,0,0 90000,0 100000"] * 1000)
+            a.expect_replies(*(f"ok {number}" for number in range(first, first + 1000)))
+        a.send("job peck 2", f"add peck {PLUNGE}", f"add peck {LIFT}")
+        a.expect_replies("ok", "ok 1", "ok 2")
+        b.expect("watch", "ok")
+        yield server, a, b, c, d
+    finally:
+        server.kill()
+        server.wait()
+
+
+def waiting_their_turn(a, b, c, d):
+    a.expect("jog 10000,0,0 1000", "ok 3")
+    a.send("run rings")
+    with during_check(a):
+        c.send("run peck")
+        b.expect("stop", "ok")
+        b.wait_until("stopped")
+        d.send("home")
+        b.expect("resume", "ok")
+    for caller in a, c, d:
+        caller.expect_replies(STOPPED)
+    b.expect_reports_by_idle("canceled 3")
+    c.go_back(4)
+    b.expect_reports_by_idle(f"done 4 {START}")
+
+
+def behind_its_own_check(a, b):
+    a.expect("jog 10000,0,0 1000", "ok 5")
+    a.send(f"check rings {START}", PLUNGE)
+    with during_check(a):
+        b.stop_and_resume()
+    a.expect_replies(f"ok {START}", STOPPED)
+    b.expect_reports_by_idle("canceled 5")
+    a.go_back(6)
+    b.expect_reports_by_idle(f"done 6 {START}")
+
+
+def main():
+    with new_server() as (server, a, b, c, d):
+        waiting_their_turn(a, b, c, d)
+        behind_its_own_check(a, b)
+
+
+main()
