@@ -719,3 +719,16 @@ test "a move that's waiting doesn't get past a stop, though the stage has been r
     expect ask("c", "line 20000,100000,45000 100000") == "ok 4"
   })
 }
+
+test "a resume that's waiting doesn't undo a stop" with scenarios, Turns = Semaphore(1) {
+  with_shared_turns(() => {
+    during_a_check(() => {
+      expect ask("a", "pause\nrun peck\nresume\njog 0,0,-1000 20000") == "ok"
+      expect ask("b", "stop") == "ok"
+    })
+
+    expect receive("a") == "error stopped\n".repeat(3)
+    expect status(["state", "position"]) == "stopped 20000,100000,45000"
+    expect ask("a", "resume") == "ok" and status(["state"]) == "idle"
+  })
+}

@@ -130,10 +130,23 @@ def behind_its_own_check(a, b):
     b.expect_reports_by_idle(f"done 6 {START}")
 
 
+def an_old_resume(a, b):
+    a.send("pause", "run rings", "resume", PLUNGE)
+    a.expect_replies("ok")
+    with during_check(a):
+        b.expect("stop", "ok")
+    a.expect_replies(STOPPED, STOPPED, STOPPED)
+    status = a.status()
+    assert (status["state"], status["position"]) == ("stopped", START), status
+    a.expect("resume", "ok")
+    assert a.status()["state"] == "idle"
+
+
 def main():
     with new_server() as (server, a, b, c, d):
         waiting_their_turn(a, b, c, d)
         behind_its_own_check(a, b)
+        an_old_resume(a, b)
 
 
 main()
