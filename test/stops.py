@@ -142,11 +142,50 @@ def an_old_resume(a, b):
     assert a.status()["state"] == "idle"
 
 
+def the_queues_end_hasnt_moved(a, b):
+    a.send("run rings")
+    with during_check(a):
+        b.stop_and_resume()
+    a.expect_replies(STOPPED)
+    status = a.status()
+    assert (status["state"], status["queued"]) == ("idle", "0"), status
+
+    a.send("pause", f"arc cw {START} 110000,100000 100000", "run rings")
+    a.expect_replies("ok", "ok 7")
+    with during_check(a):
+        b.stop_and_resume()
+    a.expect_replies(STOPPED)
+    b.expect_reports_by_idle("canceled 7")
+    assert a.status()["position"] == START
+
+
+def what_still_goes_ahead(a, b, c):
+    a.send("stop", "resume", PLUNGE)
+    a.expect_replies("ok", "ok", "ok 8")
+    b.expect_reports_by_idle("done 8 20000,100000,44000")
+
+    a.send("run rings")
+    with during_check(a):
+        b.stop_and_resume()
+        c.send(LIFT)
+    a.expect_replies(STOPPED)
+    c.expect_replies("ok 9")
+    b.expect_reports_by_idle(f"done 9 {START}")
+
+    b.expect("stop", "ok")
+    time.sleep(1)
+    a.send(f"check rings {START}", "resume", "run peck")
+    a.expect_replies(f"ok {START}", "ok", "ok 10 11")
+    b.expect_reports_by_idle("done 10 20000,100000,44000", f"done 11 {START}")
+
+
 def main():
     with new_server() as (server, a, b, c, d):
         waiting_their_turn(a, b, c, d)
         behind_its_own_check(a, b)
         an_old_resume(a, b)
+        the_queues_end_hasnt_moved(a, b)
+        what_still_goes_ahead(a, b, c)
 
 
 main()
