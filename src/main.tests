@@ -732,3 +732,127 @@ test "a resume that's waiting doesn't undo a stop" with scenarios, Turns = Semap
     expect ask("a", "resume") == "ok" and status(["state"]) == "idle"
   })
 }
+
+table Request | text: Str {
+  line        | "line 20000,100000,44000 1000"
+  jog         | "jog 0,10,0 1000"
+  arc         | "arc cw 20000,100000,45000 21000,100000 1000"
+  home        | "home"
+  run         | "run peck"
+  too_fast    | "jog 0,10,0 100001"
+  pause       | "pause"
+  resume      | "resume"
+  stop        | "stop"
+}
+
+type Batch = List<Request> where it.size <= 5
+type OperatorStep = stop | resume | pause
+type OperatorSteps = List<OperatorStep> where it.size <= 3
+
+fn lines_of(batch: [Request]) -> Text { batch.map(request => "{request.text}\n").join("") }
+
+fn send_unanswered(connection: Str, lines: Str) {
+  expect write_bytes(connection, lines, 100ms).bytes() == ""
+}
+
+// Returns whether the stage is stopped afterward. It has to be at rest.
+fn operate(steps: [OperatorStep], was_stopped: Bool) -> Bool {
+  for step in steps { expect ask("operator", step.name) == "ok" }
+  last = steps.last_where(step => step is not :pause) else return was_stopped
+  last is :stop
+}
+
+test "after a stop, nothing that the server already had from another caller moves the stage" (
+  before: OperatorSteps,
+  sent: [(Batch, OperatorSteps); 4],
+  after: OperatorSteps,
+) with scenarios, Turns = Semaphore(1) {
+  with_shared_turns(() => {
+    callers = ["a", "b", "c"]
+    _ = operate(before, false)
+    during_a_check(() => {
+      for caller in callers { send_unanswered(caller, "unclamp vise\n") }
+      for i, (batch, steps) in sent {
+        send_unanswered(callers[i % 3], lines_of(batch))
+        _ = operate(steps, false)
+      }
+
+      expect ask("operator", "stop") == "ok"
+      _ = operate(after, true)
+    })
+
+    for caller in callers { _ = receive(caller) }
+    expect status(["position", "queued", "ended"]) == "20000,100000,45000 0 2"
+    if not after.has(:resume) { expect status(["state"]) == "stopped" }
+  })
+}
+
+// Works out the replies to held-up commands from the rules in README.md. No time passes among them.
+type Model { is_stopped: Bool, has_moves: Bool = false }
+
+// `since` is what the operator has done since the request arrived.
+fn Model.reply(edit self, request: Request, came_in_a_stop: Bool, since: [OperatorStep]) -> Str {
+  match request {
+    :pause => {}
+    :stop => @is_stopped = true
+    :resume => {
+      if @is_stopped and @has_moves { return "error busy" }
+      if since.has(:stop) { return "error stopped" }
+      @is_stopped = false
+    }
+    :line | :jog | :arc | :home | :run | :too_fast => {
+      if @is_stopped { return "error stopped" }
+      if request is :too_fast { return "error bad-speed" }
+      if since.has(:stop) or (came_in_a_stop and since.has(:resume)) { return "error stopped" }
+      @has_moves = true
+    }
+  }
+
+  "ok"
+}
+
+// An arc or a home would have other causes for refusal, after some of the other moves.
+type PlainBatch = Batch where not it.has(:arc) and not it.has(:home)
+
+test "a held-up command is refused just when a stop has got in its way" (
+  batches: [PlainBatch; 2],
+  steps: [OperatorSteps; 3],
+) with scenarios, Turns = Semaphore(1) {
+  with_shared_turns(() => {
+    var is_stopped = [operate(steps[0], false), false, false]
+    during_a_check(
+      () => for i, batch in batches {
+        send_unanswered("a", "unclamp vise\n{lines_of(batch)}")
+        is_stopped[i + 1] = operate(steps[i + 1], is_stopped[i])
+      }
+    )
+
+    var model = Model { is_stopped: is_stopped[2] }, expected = List<Text>()
+    for i, batch in batches {
+      since = steps[i + 1..].flat_map(later => later)
+      expected.push("error no-such-clamp")
+      for request in batch { expected.push(model.reply(request, is_stopped[i], since)) }
+    }
+
+    replies = receive("a")
+    expect replies.lines().map(reply => if reply.starts_with("ok") { "ok" } else { "{reply}" })
+      == expected
+  })
+}
+
+// The server finds all of these waiting, and can't tell which came first.
+test "what reaches a busy server ahead of a stop doesn't get past it" with scenarios {
+  with_homed_server(() => {
+    expect ask("a", "clamps") == "ok" and ask("operator", "clamps") == "ok"
+    simulate(only: [], () => {
+      scenarios.main_host().pause(10s)
+      send_unanswered("operator", "clamps\n")
+      send_unanswered("a", "resume\njog 0,0,-1000 1\n")
+      wait(2s)
+      send_unanswered("operator", "stop\n")
+      wait(20s)
+    })
+
+    expect status(["state", "queued"]) == "stopped 0"
+  })
+}
