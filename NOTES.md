@@ -1,7 +1,7 @@
 # Notes
 
 ## Open questions about the spec
-None.
+- **Should a `stop` that's itself held up refuse other callers' commands from when it arrives?** It counts from when it's carried out, since a `stop` is meant to wait behind its own connection's commands. So a `run` whose check ends first is accepted, and moves until that `stop` cancels it. A `stop` on a spare connection never waits.
 
 ## Rules that must always hold
 1. A finished move lands on exactly the step that I asked for, however many came before it.
@@ -19,6 +19,7 @@ None.
 13. The stage travels no part of a move that I took back.
 14. The moves that I kept still finish on their exact steps.
 15. A refused `cancel` changes nothing.
+16. After my `stop`, nothing that the server already had from another caller sets the stage moving.
 
 ## Other rules that a user would notice
 - A corner may change the velocity at once, by no more than `--corner-jump`. The acceleration limit covers everything else. By default a right angle changes it by 5,000 steps a second, which is 3,500 on each axis.
@@ -36,8 +37,12 @@ None.
 - When the stage carries speed into the next move, it passes through a move's last step between two milliseconds, so a poll may never show that step.
 - An arc's two radii may differ by up to 3 steps, and neither may be 0. That lowers the speed that its curve allows, by under 1% on an arc of 300 steps or more, and by a quarter at most. Two different ends on one spoke from the center are refused, since they could mean no turn or a whole one.
 - Homing runs at half of `--max-speed`, and is checked against the clamps from where the simulated table really is. A stage whose homing is stopped or taken back isn't homed, even if it was before. A `home` has begun once its lift has.
-- `check` goes by the job and the clamps as they were when it began. A `run` is refused as `stopped` if a stop cancels moves during its check, even if the stage has been resumed by then, since the queue no longer ends where the job was to start.
+- `check` goes by the job and the clamps as they were when it began.
 - Commands that could spoil a slow check wait for it: moves, `home`, `run`, `cancel`, `clamp`, `unclamp` and `forget`. A connection is answered in order, so a `stop` that's sent behind one of those waits too.
+- A stop refuses every move, `home`, `run` and `resume` that had arrived from another caller and not yet been carried out, even if nothing slow held it up, as in the middle of a burst.
+- A held-up `resume` that finds its stop already ended by another caller gets `ok`, but the moves that arrived with it are still refused.
+- A move that's sent behind its caller's own `stop` counts as arriving during that stop.
+- A `run` that a stop got in the way of is still checked to the end, since it may have another cause for refusal.
 - A `run` goes ahead if its caller leaves during the check, so sending it again queues a second copy.
 - It's `too-late` to take back a move that the stage can't stop short of, even though it hasn't begun. None of the later moves are taken back either.
 - A `cancel` that has waited goes by the queue as it is when its turn comes. It takes back the run that it waited for too, and may be `too-late` by then.

@@ -81,7 +81,8 @@ a refused one starts from a place that you didn't plan for.
 
 | Error | Cause |
 |-|-|
-| `not-homed`, `stopped` | The stage needs `home` or `resume` first |
+| `not-homed` | The stage needs `home` first |
+| `stopped` | The stage needs `resume` first, or a stop came while the command was held up |
 | `busy` | `home` with moves in the queue, or `resume` before a stop has ended |
 | `out-of-travel`, `crosses-clamp NAME` | Some part of the path isn't allowed |
 | `bad-speed` | SPEED isn't from 1 to `--max-speed` |
@@ -123,6 +124,24 @@ A large job takes a while to check: about 3 seconds for 50,000 circles of radius
 minutes for 50,000 of the largest with 250 clamps just inside them. `pause`, `stop` and `status` don't
 wait for that. While a `run` or a `clamp` is being checked, other callers' moves, `home`, `run`,
 `cancel`, `clamp`, `unclamp` and `forget` wait their turn, so keep a connection free for `stop`.
+
+## Stops and held-up commands
+
+A command is *held up* while it's being checked, waits its turn, or waits behind such a command on its
+own connection. These change nothing and get `error stopped`, unless they have another cause for refusal:
+
+- A `line`, `jog`, `arc`, `home`, `run` or `resume` that's held up when another caller's `stop` comes.
+  That's so even if the stage has been resumed since, or the stop canceled nothing.
+- A held-up move, `home` or `run` that arrived during a stop, unless its own caller's `resume` came ahead
+  of it and ended that stop.
+
+Where the server can't tell which came first, it refuses. So if a connection has lines that the server
+hasn't read when a stop begins or ends, what it sends behind them may be refused too. Once you've read
+all of your replies, and the `stop` or `resume` has been answered, what you send next counts as new.
+
+Lines that haven't reached the server aren't covered. They may be on their way, on a connection that it
+hasn't accepted yet, or held back because its buffers are full. If they come after a `resume`, they're
+new commands, so use `from`.
 
 ## Taking moves back
 

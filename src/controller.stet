@@ -8,12 +8,12 @@ import ./history { History }
 import ./jobs { Jobs }
 import ./machine { Machine }
 import ./space { Point }
-import ./stage { Clamp, Refusal, Report, Stage }
+import ./stage { Clamp, Refusal, Report, Stage, Tally }
 
 // How often a moving stage is brought up to date, if no caller does that sooner.
 const update_interval = 5ms
 const stage_changed = tasks.Notify.new()
-pub const move_ended = tasks.Notify.new()
+pub const news = tasks.Notify.new()  // A move has ended, or the stage's tally has changed.
 
 pub shared port Shared = SharedState<Controller>
 
@@ -48,7 +48,7 @@ fn Controller.catch_up(edit self, edit tx: Tx) {
   }
 
   @ticks = due
-  if @history.last_ended > ended_before { tx.wake_all(move_ended) }
+  if @history.last_ended > ended_before { tx.wake_all(news) }
 }
 
 // Reads the controller as it is now.
@@ -59,13 +59,51 @@ pub fn observe<R: Owned>(look: pure fn(Controller) -> R uses nothing) -> R {
   })
 }
 
-// Changes the stage as it is now.
-pub fn command<R: Owned>(apply: pure fn(edit Stage) -> R fails Refusal uses nothing) -> R {
+// Changes the stage as it is now. If its tally isn't the `expected` one, another caller has stopped
+// or resumed it since the command arrived, and the command may add no move.
+pub fn command<R: Owned>(
+  expected: Tally,
+  apply: pure fn(edit Stage) -> R fails Refusal uses nothing,
+) -> R {
   shared_state.change(Shared, (controller, tx) => {
     controller.catch_up(edit tx)
     tx.wake_all(stage_changed)
-    apply(edit controller.stage)
+    (last_id, before) = (controller.stage.last_id, controller.stage.tally)
+    answer = apply(edit controller.stage)
+
+    // This comes last so that any other refusal is given first. A failure drops the whole change.
+    if controller.stage.last_id != last_id and before != expected { fail Refusal.stopped }
+    answer
   })
+}
+
+// Returns what it added to the stage's tally.
+pub fn stop(expected: Tally) -> Tally { stop_or_resume(expected, stage => stage.stop()) }
+
+// It's refused if another caller has stopped the stage since it arrived. Returns what it added to
+// the stage's tally.
+pub fn resume(expected: Tally) -> Tally {
+  stop_or_resume(expected, stage => {
+    stage.resume()
+    if stage.tally.stops != expected.stops { fail Refusal.stopped }
+  })
+}
+
+fn stop_or_resume(expected: Tally, apply: pure fn(edit Stage) fails Refusal uses nothing) -> Tally {
+  added = command(expected, stage => {
+    before = stage.tally
+    apply(edit stage)
+    stage.tally.minus(before)
+  })
+
+  // The other connections look at their sockets before this is answered. Otherwise they couldn't
+  // tell that a line which follows the answer came after it.
+  if added != Tally {} {
+    news.wake_all()
+    _ = tasks.sleep(0s)
+  }
+
+  added
 }
 
 // Takes back the move `id` and all later ones, and returns how many that was. Call it in a turn.
@@ -79,7 +117,7 @@ pub fn take_back(id: Int) -> Int {
 fn Controller.take_back(edit self, id: Int, edit tx: Tx) -> Int {
   (count, reports) = @stage.take_back(id)
   for report in reports { @history.record(report) }
-  if not reports.is_empty() { tx.wake_all(move_ended) }
+  if not reports.is_empty() { tx.wake_all(news) }
   count
 }
 
@@ -91,23 +129,22 @@ pub fn check_job(name: Str, origin: Point) -> Point {
 }
 
 // Queues the whole job, and returns its first and last ids. Call it in a turn.
-pub fn run_job(name: Str, from: Point?) -> (Int, Int) {
+pub fn run_job(name: Str, from: Point?, expected: Tally) -> (Int, Int) {
   job = Jobs.find(name)
   before = observe(now => now.stage)
   run = compute(() => before.prepare_run(job, from))
 
-  // Only a stop can spoil the check during a turn. The job mustn't start from wherever that left
-  // the stage, even if it has been resumed.
-  command(stage => stage.start_run(run)) else fail Refusal.stopped
+  // Only a stop can spoil the check during a turn.
+  command(expected, stage => stage.start_run(run)) else fail Refusal.stopped
 }
 
 // Checks the clamp against the queue a little at a time, and adds it. Call it in a turn.
-pub fn add_clamp(clamp: Clamp) {
-  while not command(stage => stage.survey_for_clamp(clamp.region)) {
+pub fn add_clamp(clamp: Clamp, expected: Tally) {
+  while not command(expected, stage => stage.survey_for_clamp(clamp.region)) {
     if not tasks.yield_now() or listener.is_draining() { fail tasks.CancelReason.shutdown }
   }
 
-  command(stage => stage.add_clamp(clamp))
+  command(expected, stage => stage.add_clamp(clamp))
 }
 
 // Does slow work on another thread. A shutdown abandons it, or the stage would move on until it
@@ -121,6 +158,10 @@ fn compute<R: Copy + Owned>(work: pure fn() -> R fails Refusal uses nothing) -> 
 
 pub fn machine() -> Machine {
   shared_state.read(Shared, controller => controller.stage.machine)
+}
+
+pub fn tally() -> Tally {
+  shared_state.read(Shared, controller => controller.stage.tally)
 }
 
 pub fn last_ended() -> Int {

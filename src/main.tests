@@ -856,3 +856,37 @@ test "what reaches a busy server ahead of a stop doesn't get past it" with scena
     expect status(["state", "queued"]) == "stopped 0"
   })
 }
+
+test "a move that waits behind replies which its caller hasn't read doesn't get past a stop"
+    with scenarios {
+  with_homed_server(() => {
+    scenarios.main_host().pause(1s)  // This lets the test send without reading.
+    send_unanswered("a", "{"limits\n".repeat(4000)}jog 0,0,-1000 1\n")
+    wait(2s)
+    expect ask("operator", "stop\nresume") == "ok\nok"
+    expect receive("a").lines()[4000..] == ["error stopped"]
+    expect ask("a", "jog 0,0,-1000 1") == "ok 2"
+  })
+}
+
+test "lines that lie unread on both sides of a stop are all refused"
+    with scenarios, Turns = Semaphore(1) {
+  with_shared_turns(() => {
+    during_a_check(() => {
+      for _ in 0..2 { send_unanswered("a", "jog 0,10,0 1000\n") }
+      expect ask("operator", "stop\nresume") == "ok\nok"
+      send_unanswered("a", "jog 0,10,0 1000\n")
+    })
+
+    expect receive("a") == "error stopped\n".repeat(3)
+    expect ask("a", "jog 0,10,0 1000") == "ok 3"
+  })
+}
+
+test "a line that's finished after a stop and a resume comes after them" with scenarios {
+  with_homed_server(() => {
+    send_unanswered("a", "jog 0,10")
+    expect ask("operator", "stop\nresume") == "ok\nok"
+    expect ask("a", ",0 1000") == "ok 2"
+  })
+}

@@ -54,6 +54,17 @@ pub type Homing = unhomed | homing | homed
 // Pausing and stopping both brake along the path. A pause keeps the queue, and a stop cancels it.
 pub type Mode = running | paused | stopped
 
+// How many stops there have been, and how many times a `resume` has ended one.
+pub data Tally { stops: Int = 0, resumes: Int = 0 }
+
+pub fn Tally.plus(self, other: Tally) -> Tally {
+  Tally { stops: @stops + other.stops, resumes: @resumes + other.resumes }
+}
+
+pub fn Tally.minus(self, other: Tally) -> Tally {
+  Tally { stops: @stops - other.stops, resumes: @resumes - other.resumes }
+}
+
 pub const max_queued_moves = 1000
 pub const max_clamps = 256
 
@@ -70,6 +81,7 @@ pub type Stage {
   pub readonly homing: Homing = :unhomed,
   pub readonly mode: Mode = :running,
   pub readonly last_id: Int = 0,  // Moves are numbered from 1.
+  pub readonly tally: Tally = Tally {},
   survey: Survey? = none,
 }
   claim 5 * @planner.acceleration <= 4 * @machine.acceleration
@@ -109,6 +121,13 @@ pub type Stage {
   claim every method except [remove_clamp] { (old @clamps).is_prefix_of(@clamps) }
   claim every method except [resume] {
     old @mode is :running or @mode == old @mode or @mode is :stopped
+  }
+
+  // No stop begins or ends without the tally showing it from then on.
+  claim every method {
+    @tally.stops >= old @tally.stops + Int(old @mode is not :stopped and @mode is :stopped)
+      and @tally.resumes
+        == old @tally.resumes + Int(old @mode is :stopped and @mode is not :stopped)
   }
 
   claim every method { @machine == old @machine }
@@ -518,9 +537,10 @@ pub fn Stage.pause(edit self) {
 // Moves are refused from now until `resume`, so a caller that's still sending a job can't restart
 // it.
 pub fn Stage.stop(edit self) {
-  claim @mode is :stopped
+  claim @mode is :stopped and @tally.stops == old @tally.stops + 1
 
   @mode = :stopped
+  @tally.stops += 1
 }
 
 // A stop can't be taken back, so this is refused until it has canceled the queue.
@@ -530,6 +550,7 @@ pub fn Stage.resume(edit self) fails Refusal {
   claim if old @mode is :stopped and @mode is not :stopped { @planner.moves().is_empty() }
 
   if @mode is :stopped and not @is_at_rest() { fail :busy }
+  if @mode is :stopped { @tally.resumes += 1 }
   @mode = :running
 }
 

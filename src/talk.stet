@@ -4,11 +4,11 @@ import semaphore
 import tasks
 import server/listener
 import ./controller { Turns }
+import ./inbox { Inbox }
 import ./jobs { Jobs }
 import ./protocol { Command }
-import ./stage { Refusal, Stage }
+import ./stage { Refusal, Stage, Tally }
 
-const max_line_size = 1024
 const max_reports_per_send = 256
 const fell_behind = "error fell-behind\n"
 
@@ -20,10 +20,10 @@ pub const options: listener.Options = listener.Options {
 }
 
 // A caller that's watching is due the reports whose ids come after `last_sent`.
-type Session { last_sent: Int? = none }
+type Session { inbox: Inbox, last_sent: Int? = none }
 
 pub fn handle_connection(edit connection: listener.Connection) {
-  var session = Session {}
+  var session = Session { inbox: Inbox(connection.socket) }
   loop {
     news = session.take_news() else return connection.send(fell_behind)
     connection.send(news)
@@ -31,8 +31,8 @@ pub fn handle_connection(edit connection: listener.Connection) {
     // A watcher may only listen. TCP keepalive drops a dead one.
     if session.last_sent is not none { connection.idle_timeout = forever }
     connection.mark_idle()  // A shutdown doesn't wait for a connection that is between requests.
-    bytes = connection.read_line_or(max_line_size, controller.move_ended, () => session.has_news())
-      else continue
+    bytes =
+      session.inbox.read_line(edit connection, () => has_news(session.last_sent)) else continue
 
     line = bytes.utf8_lossy()
     if line.is_blank() { continue }
@@ -45,24 +45,21 @@ pub fn handle_connection(edit connection: listener.Connection) {
     }
 
     // A few runs make more reports than the history keeps, so a watcher catches up before each.
-    while command is :run(..) and session.has_news() {
+    while command is :run(..) and has_news(session.last_sent) {
       connection.send(session.take_news() else return connection.send(fell_behind))
     }
 
-    // Earlier replies mustn't wait for a slow one.
-    if may_be_slow(command) { connection.flush() }
-    reply = session.run_in_turn(command) catch problem {
-      match problem {
-        Refusal(refusal) => protocol.refusal_reply(refusal)
-        tasks.CancelReason(_) => return  // The server is shutting down.
-      }
+    reply = session.answer(command, edit connection) catch tasks.CancelReason(_) {
+      return  // The server is shutting down.
     }
 
+    // What the caller sends in answer to this reply comes after any stop so far.
+    session.inbox.look()
     connection.send("{reply}\n")
   }
 }
 
-fn Session.has_news(self) -> Bool { @last_sent is some(id) and id < controller.last_ended() }
+fn has_news(last_sent: Int?) -> Bool { last_sent is some(id) and id < controller.last_ended() }
 
 // Returns the next reports that the caller is due, or none if it has fallen too far behind.
 fn Session.take_news(edit self) -> Text? {
@@ -90,26 +87,51 @@ fn may_be_slow(command: Command) -> Bool {
   command is :check(..) | :run(..) | :clamp(_) or (takes_a_turn(command) and not Turns.is_idle())
 }
 
+fn Session.answer(edit self, command: Command, edit connection: listener.Connection) -> Text {
+  if not may_be_slow(command) { return @run_in_turn(command) }
+  connection.flush()  // Earlier replies mustn't wait for a slow one.
+
+  // A slow command is never a stop or a resume, so it leaves the inbox alone.
+  var inbox = @inbox
+  reply = tasks.cancel_when_with(edit inbox, () => @run_in_turn(command), Inbox.keep_looking)
+  @inbox = inbox
+  reply
+}
+
 fn Session.run_in_turn(edit self, command: Command) -> Text {
-  if not takes_a_turn(command) { return @run(command) }
-  semaphore.with_permit(Turns, () => @run(command))
+  {
+    if takes_a_turn(command) {
+      semaphore.with_permit(Turns, () => @run(command))
+    } else {
+      @run(command)
+    }
+  } catch Refusal(refusal) {
+    protocol.refusal_reply(refusal)
+  }
 }
 
 fn Session.run(edit self, command: Command) -> Text {
+  expected = @inbox.expected
   match command {
     :limits => controller.observe(now => protocol.limits_reply(now.stage.machine))
     :status => controller.observe(now => protocol.status_reply(now))
-    :home => "ok {controller.command(stage => stage.home())}"
-    :move(order) => "ok {controller.command(stage => stage.queue(order))}"
-    :pause => acknowledge(stage => stage.pause())
-    :resume => acknowledge(stage => stage.resume())
-    :stop => acknowledge(stage => stage.stop())
-    :cancel(id) => "ok {controller.take_back(id)}"
-    :clamp(clamp) => {
-      controller.add_clamp(clamp)
+    :home => "ok {controller.command(expected, stage => stage.home())}"
+    :move(order) => "ok {controller.command(expected, stage => stage.queue(order))}"
+    :pause => acknowledge(expected, stage => stage.pause())
+    :resume => {
+      @inbox.count_own(controller.resume(expected))
       "ok"
     }
-    :unclamp(name) => acknowledge(stage => stage.remove_clamp(name))
+    :stop => {
+      @inbox.count_own(controller.stop(expected))
+      "ok"
+    }
+    :cancel(id) => "ok {controller.take_back(id)}"
+    :clamp(clamp) => {
+      controller.add_clamp(clamp, expected)
+      "ok"
+    }
+    :unclamp(name) => acknowledge(expected, stage => stage.remove_clamp(name))
     :clamps => controller.observe(now => protocol.clamps_reply(now.stage.clamps))
     :outcome(id) => controller.observe(now => protocol.outcome_reply(now, id))
     :job(name, count) => {
@@ -124,7 +146,7 @@ fn Session.run(edit self, command: Command) -> Text {
     }
     :check(name, origin) => "ok {controller.check_job(name, origin)}"
     :run(name, from) => {
-      (first, last) = controller.run_job(name, from)
+      (first, last) = controller.run_job(name, from, expected)
       "ok {first} {last}"
     }
     :watch => {
@@ -137,8 +159,8 @@ fn Session.run(edit self, command: Command) -> Text {
   }
 }
 
-fn acknowledge(apply: pure fn(edit Stage) fails Refusal uses nothing) -> Text {
-  controller.command(apply)
+fn acknowledge(expected: Tally, apply: pure fn(edit Stage) fails Refusal uses nothing) -> Text {
+  controller.command(expected, apply)
   "ok"
 }
 

@@ -179,6 +179,17 @@ def what_still_goes_ahead(a, b, c):
     b.expect_reports_by_idle("done 10 20000,100000,44000", f"done 11 {START}")
 
 
+def what_follows_an_answer_goes_ahead(operator):
+    """Each line is sent the moment that the one before it is answered, on another connection."""
+    callers = [Caller() for _ in range(100)]
+    for n in range(1000):
+        operator.expect("stop", "ok")
+        callers[n % 100].expect("resume", "ok")
+        callers[-n % 97].expect("jog 0,0,0 1000", f"ok {3 + n}")
+        while operator.status()["state"] != "idle":
+            pass
+
+
 def main():
     with new_server() as (server, a, b, c, d):
         waiting_their_turn(a, b, c, d)
@@ -186,6 +197,8 @@ def main():
         an_old_resume(a, b)
         the_queues_end_hasnt_moved(a, b)
         what_still_goes_ahead(a, b, c)
+    with new_server() as (server, a, b, c, d):
+        what_follows_an_answer_goes_ahead(d)
 
 
 main()
