@@ -323,11 +323,14 @@ test "an arc that's too large to work out is out of travel" with scenarios {
   })
 }
 
-test "a caller that's silent for 10 minutes is disconnected" with scenarios {
-  with_server(() => {
-    expect ask("a", "clamps") == "ok"
-    expect not write_bytes("a", "", 599s).is_closed()
-    expect write_bytes("a", "", 2s).is_closed()
+test "a spare connection can still stop the stage, an hour into a cut" with scenarios {
+  with_watched_server_at("20000,100000,45000", () => {
+    expect receive("e") == "" and ask("c", "clamps") == "ok"  // That only opens e.
+    expect ask("a", "jog 200000,0,0 10") == "ok 3"
+    wait(1h)
+    expect ask("c", "pause") == "ok" and ask("e", "stop") == "ok"
+    expect receive("watcher") == "canceled 3\n"
+    expect ask("a", "resume\nline 20000,100000,45000 100000") == "ok\nok 4"
   })
 }
 
