@@ -334,6 +334,29 @@ test "a spare connection can still stop the stage, an hour into a cut" with scen
   })
 }
 
+test "silence between lines never closes a connection" with scenarios {
+  last_sent = each("", "\n", "status\n", "jog 1,0,0 1\n", "limits please\n", "watch\n")
+  silence = each(61s, 11m, 24h * 400)
+  with_server(() => {
+    _ = write_bytes("spare", last_sent, 1s)
+    wait(silence)
+    expect ask("other", "stop\nresume") == "ok\nok"
+    wait(silence)
+    expect ask("spare", "stop") == "ok"
+  })
+}
+
+test "a minute of silence partway through a line closes it, whatever others do" with scenarios {
+  sent = each("sta", "clamps\nsta", "watch\nsta")
+  with_server(() => {
+    _ = write_bytes("a", sent, 100ms)
+    wait(30s)
+    expect ask("other", "stop\nresume") == "ok\nok"
+    expect not write_bytes("a", "", 29s).is_closed()
+    expect write_bytes("a", "", 2s).is_closed()
+  })
+}
+
 test "a shutdown doesn't wait for an idle caller" with scenarios {
   with_server(() => {
     expect ask("a", "limits").starts_with("ok ")

@@ -49,7 +49,9 @@ def main():
     )
     try:
         assert server.stdout.readline().startswith(b"listening on ")
-        callers = fill()
+        silent = [connect() for _ in range(8)]
+        time.sleep(6)  # By default, a listener keeps a silent newcomer's place for just 5 seconds.
+        callers = silent + fill()
 
         # Nobody lost a place, so an operator could still stop the stage.
         for caller in callers:
