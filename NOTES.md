@@ -20,6 +20,7 @@
 14. The moves that I kept still finish on their exact steps.
 15. A refused `cancel` changes nothing.
 16. After my `stop`, nothing that the server already had from another caller sets the stage moving.
+17. However long a cut takes, a `stop` on my spare connection works.
 
 ## Other rules that a user would notice
 - A corner may change the velocity at once, by no more than `--corner-jump`. The acceleration limit covers everything else. By default a right angle changes it by 5,000 steps a second, which is 3,500 on each axis.
@@ -52,6 +53,6 @@
 - A move that was taken back is reported once the moves before it have ended, and at once if there are none. Until then it's `pending`, and counts in `queued` and toward `queue-full`.
 - A move that ends while the stage is braking for a stop is reported as done.
 - A coordinate beyond ±10,000,000 is a usage error. A line can have 1,024 bytes, and a blank one gets no reply.
-- A caller that's silent for 10 minutes is disconnected, unless it's watching. So is one that's silent for a minute partway through a line.
+- A caller that's silent for a minute partway through a line is disconnected.
 - A watcher that closes its sending side is disconnected, and gets no more reports.
 - A watcher gets no reports while it waits for a reply of its own, such as to a slow `check`. They follow the reply.

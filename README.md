@@ -124,6 +124,9 @@ A large job takes a while to check: about 3 seconds for 50,000 circles of radius
 minutes for 50,000 of the largest with 250 clamps just inside them. `pause`, `stop` and `status` don't
 wait for that. While a `run` or a `clamp` is being checked, other callers' moves, `home`, `run`,
 `cancel`, `clamp`, `unclamp` and `forget` wait their turn, so keep a connection free for `stop`.
+Silence between lines never closes it, even if it has sent nothing yet and the server is full. Don't
+`watch` on it unless you read the reports, since a connection that can't be written to isn't read either,
+and is closed after a minute.
 
 ## Stops and held-up commands
 

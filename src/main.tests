@@ -346,6 +346,14 @@ test "silence between lines never closes a connection" with scenarios {
   })
 }
 
+test "a line that came in pieces leaves no time limit behind it" with scenarios {
+  with_server(() => {
+    expect write_bytes("spare", "cla", 10s).bytes() == "" and ask("spare", "mps") == "ok"
+    wait(1h)
+    expect ask("spare", "stop") == "ok"
+  })
+}
+
 test "a minute of silence partway through a line closes it, whatever others do" with scenarios {
   sent = each("sta", "clamps\nsta", "watch\nsta")
   with_server(() => {

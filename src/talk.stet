@@ -12,8 +12,11 @@ import ./stage { Refusal, Stage, Tally }
 const max_reports_per_send = 256
 const fell_behind = "error fell-behind\n"
 
+// A spare connection for `stop` may be silent for as long as a cut takes, so silence never costs a
+// caller its place. TCP keepalive drops a dead one.
 pub const options: listener.Options = listener.Options {
-  idle_timeout: 10m,
+  idle_timeout: forever,
+  evict_when_full: :never,
   read_timeout: 60s,
   shutdown_timeout: 4s,
   files_per_connection: 0,
@@ -28,8 +31,6 @@ pub fn handle_connection(edit connection: listener.Connection) {
     news = session.take_news() else return connection.send(fell_behind)
     connection.send(news)
 
-    // A watcher may only listen. TCP keepalive drops a dead one.
-    if session.last_sent is not none { connection.idle_timeout = forever }
     connection.mark_idle()  // A shutdown doesn't wait for a connection that is between requests.
     bytes =
       session.inbox.read_line(edit connection, () => has_news(session.last_sent)) else continue
