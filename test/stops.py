@@ -190,6 +190,41 @@ def what_follows_an_answer_goes_ahead(operator):
             pass
 
 
+def a_long_cut(a, b, c):
+    """src/main.tests has this with an hour's wait."""
+    e = Caller()
+    a.expect("jog 200000,0,0 10", "ok 12")
+    c.expect("pause", "ok")
+    e.expect("stop", "ok")
+    a.wait_until("stopped")
+    a.expect("resume", "ok")
+    b.expect_reports_by_idle("canceled 12")
+    a.go_back(13)
+    b.expect_reports_by_idle(f"done 13 {START}")
+
+
+def a_shutdown_while_cutting(server, a, b):
+    b.socket.sendall(b"sta")
+    a.send(*["jog 10000,0,0 20000"] * 20)
+    a.expect_replies(*(f"ok {id}" for id in range(14, 34)))
+    time.sleep(0.1)
+    server.terminate()
+    b.expect_replies(None)
+    assert b.reports == [], b.reports
+    assert server.wait(10) == 0
+
+
+def a_shutdown_during_a_check(server, a, c):
+    a.send("run rings")
+    with during_check(a):
+        c.send(PLUNGE)
+        time.sleep(0.1)
+    server.terminate()
+    a.expect_replies(None)
+    c.expect_replies(STOPPED, None)
+    assert server.wait(10) == 0
+
+
 def main():
     with new_server() as (server, a, b, c, d):
         waiting_their_turn(a, b, c, d)
@@ -197,8 +232,11 @@ def main():
         an_old_resume(a, b)
         the_queues_end_hasnt_moved(a, b)
         what_still_goes_ahead(a, b, c)
+        a_long_cut(a, b, c)
+        a_shutdown_while_cutting(server, a, b)
     with new_server() as (server, a, b, c, d):
         what_follows_an_answer_goes_ahead(d)
+        a_shutdown_during_a_check(server, a, c)
 
 
 main()
