@@ -924,3 +924,51 @@ test "a line that's finished after a stop and a resume comes after them" with sc
     expect ask("a", ",0 1000") == "ok 2"
   })
 }
+
+type Activity = idle | cutting | paused
+type DelayInDrain = Int where 1 <= it <= 3000  // in milliseconds
+
+// The server waits for each caller that has sent part of a line.
+test "from a shutdown's signal on, the stage doesn't move, and no move is accepted" (
+  activity: Activity,
+  waiting: Batch,
+  late: Batch,
+  delay: DelayInDrain,
+) with scenarios, Turns = Semaphore(1) {
+  with_shared_turns(() => {
+    for caller in ["watcher", "late", "prober"] { send_unanswered(caller, "clam") }
+    if activity is :paused { expect ask("a", "pause") == "ok" }
+    if activity is not :idle {
+      expect ask("a", "jog 600,0,0 1000\njog 9000,0,0 1000") == "ok 3\nok 4"
+    }
+
+    since = checkpoint()
+    _ = tasks.all(
+      () => {
+        during_a_check(() => {
+          send_unanswered("waiting", "unclamp vise\n{lines_of(waiting)}")
+          wait(1ms * delay)
+        })
+
+        replies = tasks.map(
+          [("waiting", ""), ("late", "ps\n{lines_of(late)}")],
+          ((caller, rest)) => write_bytes(caller, rest, 100ms).bytes().utf8_lossy(),
+        )
+        expect not replies.any(reply => reply.contains("ok "))
+
+        // A cutting stage goes a step a millisecond, and had been going for 200 ms at the signal.
+        place =
+          ask("prober", "ps\nstatus").words().first_where(word => word.starts_with("position="))
+        x = Point.read((place else "").trim_prefix("position="))?.x else panic("it has a position")
+        expect if activity is :cutting { 20_190 <= x <= 20_200 } else { x == 20_000 }
+      },
+      () => {
+        wait(100ms)
+        send_sigterm()
+      },
+    )
+
+    expect receive("watcher").lines().all(report => not report.starts_with("done"))
+    expect since.exit_codes() == [0]
+  })
+}
