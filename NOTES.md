@@ -21,13 +21,15 @@
 15. A refused `cancel` changes nothing.
 16. After my `stop`, nothing that the server already had from another caller sets the stage moving.
 17. However long a cut takes, a `stop` on my spare connection works.
+18. Once a shutdown begins, the stage doesn't move.
 
 ## Other rules that a user would notice
 - A corner may change the velocity at once, by no more than `--corner-jump`. The acceleration limit covers everything else. By default a right angle changes it by 5,000 steps a second, which is 3,500 on each axis.
 - A step is the same length on all three axes. The defaults suit steps of one micrometer.
 - There's no sign-in, so anyone who can reach the port may drive the stage.
 - Nothing outlives a restart. A restarted stage isn't homed, has no clamps and no jobs, and its ids begin at 1 again.
-- A shutdown ends the simulated stage at once, even at full speed, with no more reports.
+- A shutdown ends the simulated stage at once, even at full speed, and its unfinished moves aren't reported. Until the server exits, `status` shows the position and speed that it ended with.
+- During a shutdown, a move or a `home` is refused as `stopped`, unless it has another cause for refusal. A `run`, a `check` or a slow `clamp` may get no reply, and its connection is then closed.
 - A new clamp is checked against the whole of the move that's under way, including the part that's done, so it's refused behind a paused tool.
 - The tool is a point, so a clamp's box has to include any allowance for the tool's size. A path that comes within half a step of the box crosses it, give or take a sixth of a step for an arc.
 - A clamp's or a job's name is up to 64 ASCII letters, digits, `-` and `_`. A job and a clamp may have the same name. A clamp's box may reach outside the travel.

@@ -9,7 +9,8 @@ checked, and run anywhere on the table.
     tmp/main --listen 127.0.0.1:9000
 
 There's no sign-in, so listen only where you trust every caller. Nothing is saved: after a restart,
-mark the clamps, store the jobs and home again.
+mark the clamps, store the jobs and home again. From SIGTERM or SIGINT on, the stage moves no further and
+accepts no moves, though the server may take up to 4 seconds to exit.
 
 | Option | Default | Meaning |
 |-|-|-|
@@ -82,7 +83,7 @@ a refused one starts from a place that you didn't plan for.
 | Error | Cause |
 |-|-|
 | `not-homed` | The stage needs `home` first |
-| `stopped` | The stage needs `resume` first, or a stop came while the command was held up |
+| `stopped` | The stage needs `resume` first, a stop came while the command was held up, or the server is shutting down |
 | `busy` | `home` with moves in the queue, or `resume` before a stop has ended |
 | `out-of-travel`, `crosses-clamp NAME` | Some part of the path isn't allowed |
 | `bad-speed` | SPEED isn't from 1 to `--max-speed` |

@@ -26,9 +26,17 @@ pub type Controller {
   pub readonly history: History = History(),
   pub readonly ticks: Int = 0,  // milliseconds since `started`
   started: MonotonicTime,
+  is_shut_down: Bool = false,  // The server may last some seconds longer than its stage.
 }
   // No move leaves the queue without its report being recorded.
   claim @history.last_ended == @stage.last_ended()
+
+  // Once it knows of a shutdown, the stage moves no further.
+  claim every method {
+    if old @is_shut_down {
+      @is_shut_down and @stage.planner.position() == old @stage.planner.position()
+    }
+  }
 
 fn Controller.visit_tables(edit self, edit visitor: Visitor) { @history.visit_tables(edit visitor) }
 
@@ -42,7 +50,7 @@ pub fn new(take stage: Stage) -> SharedState<Controller> {
 fn Controller.catch_up(edit self, edit tx: Tx) {
   due = (Clock.monotonic() - @started).ms()
   ended_before = @history.last_ended
-  while @ticks < due and not @stage.is_at_rest() {
+  while @ticks < due and not @is_shut_down and not @stage.is_at_rest() {
     @ticks += 1
     for report in @stage.tick() { @history.record(report) }
   }
@@ -51,28 +59,36 @@ fn Controller.catch_up(edit self, edit tx: Tx) {
   if @history.last_ended > ended_before { tx.wake_all(news) }
 }
 
-// Reads the controller as it is now.
-pub fn observe<R: Owned>(look: pure fn(Controller) -> R uses nothing) -> R {
+// Brings the controller up to date, and then changes it. Every change goes through here.
+fn change<R: Owned, E>(apply: pure fn(edit Controller, edit Tx) -> R fails E uses nothing) -> R {
+  has_had_signal = listener.is_stopping()
   shared_state.change(Shared, (controller, tx) => {
+    if has_had_signal { controller.is_shut_down = true }
     controller.catch_up(edit tx)
-    look(controller)
+    apply(edit controller, edit tx)
   })
 }
 
+// Reads the controller as it is now.
+pub fn observe<R: Owned>(look: pure fn(Controller) -> R uses nothing) -> R {
+  change((controller, _) => look(controller))
+}
+
 // Changes the stage as it is now. If its tally isn't the `expected` one, another caller has stopped
-// or resumed it since the command arrived, and the command may add no move.
+// or resumed it since the command arrived, and the command may add no move. Nor may it during a
+// shutdown.
 pub fn command<R: Owned>(
   expected: Tally,
   apply: pure fn(edit Stage) -> R fails Refusal uses nothing,
 ) -> R {
-  shared_state.change(Shared, (controller, tx) => {
-    controller.catch_up(edit tx)
+  change((controller, tx) => {
     tx.wake_all(stage_changed)
-    (last_id, before) = (controller.stage.last_id, controller.stage.tally)
+    last_id = controller.stage.last_id
+    may_add_moves = controller.stage.tally == expected and not controller.is_shut_down
     answer = apply(edit controller.stage)
 
     // This comes last so that any other refusal is given first. A failure drops the whole change.
-    if controller.stage.last_id != last_id and before != expected { fail Refusal.stopped }
+    if controller.stage.last_id != last_id and not may_add_moves { fail Refusal.stopped }
     answer
   })
 }
@@ -108,10 +124,7 @@ fn stop_or_resume(expected: Tally, apply: pure fn(edit Stage) fails Refusal uses
 
 // Takes back the move `id` and all later ones, and returns how many that was. Call it in a turn.
 pub fn take_back(id: Int) -> Int {
-  shared_state.change(Shared, (controller, tx) => {
-    controller.catch_up(edit tx)
-    controller.take_back(id, edit tx)
-  })
+  change((controller, tx) => controller.take_back(id, edit tx))
 }
 
 fn Controller.take_back(edit self, id: Int, edit tx: Tx) -> Int {
@@ -147,8 +160,7 @@ pub fn add_clamp(clamp: Clamp, expected: Tally) {
   command(expected, stage => stage.add_clamp(clamp))
 }
 
-// Does slow work on another thread. A shutdown abandons it, or the stage would move on until it
-// ended.
+// Does slow work on another thread. A shutdown abandons it, so that the server can exit.
 fn compute<R: Copy + Owned>(work: pure fn() -> R fails Refusal uses nothing) -> R {
   tasks.cancel_when(
     () => cores.compute(work),
@@ -175,7 +187,7 @@ pub fn reports_after(id: Int, limit: Int) -> List<Report>? {
 // The server's background work. It sleeps while the stage is at rest.
 pub fn keep_time() {
   while stage_changed.wait_until(forever, is_moving) and tasks.sleep(update_interval) is :woke {
-    shared_state.change(Shared, (controller, tx) => controller.catch_up(edit tx))
+    change((_, _) => {})
   }
 }
 

@@ -938,11 +938,13 @@ test "from a shutdown's signal on, the stage doesn't move, and no move is accept
   with_shared_turns(() => {
     for caller in ["watcher", "late", "prober"] { send_unanswered(caller, "clam") }
     if activity is :paused { expect ask("a", "pause") == "ok" }
+    since = checkpoint()
     if activity is not :idle {
       expect ask("a", "jog 600,0,0 1000\njog 9000,0,0 1000") == "ok 3\nok 4"
     }
 
-    since = checkpoint()
+    // A cutting stage goes a step a millisecond, until the signal 100 ms from now.
+    limit = 20_000 + checkpoint().at - since.at + 100
     _ = tasks.all(
       () => {
         during_a_check(() => {
@@ -956,11 +958,10 @@ test "from a shutdown's signal on, the stage doesn't move, and no move is accept
         )
         expect not replies.any(reply => reply.contains("ok "))
 
-        // A cutting stage goes a step a millisecond, and had been going for 200 ms at the signal.
         place =
           ask("prober", "ps\nstatus").words().first_where(word => word.starts_with("position="))
         x = Point.read((place else "").trim_prefix("position="))?.x else panic("it has a position")
-        expect if activity is :cutting { 20_190 <= x <= 20_200 } else { x == 20_000 }
+        expect if activity is :cutting { limit - 10 <= x <= limit } else { x == 20_000 }
       },
       () => {
         wait(100ms)
