@@ -4,6 +4,7 @@
 // that's known is that it came after the socket was last seen empty. So each connection looks at
 // its socket after every stop, and every resume that ends one.
 import net
+import tasks
 import server/listener
 import ./controller
 import ./stage { Tally }
@@ -45,8 +46,12 @@ pub fn Inbox.look(edit self) -> ignorable Tally {
   now
 }
 
-// Looks each time that the stage's tally changes, until it's canceled.
-pub fn Inbox.keep_looking(edit self) {
+// Looks each time that the stage's tally changes, while `work` waits for anything but a read.
+pub fn Inbox.look_during<R: Owned, E>(edit self, work: fn() -> R fails E) -> R {
+  tasks.cancel_when_with(edit self, work, Inbox.keep_looking)
+}
+
+fn Inbox.keep_looking(edit self) {
   loop {
     seen = @look()
     if not controller.news.wait_until(forever, () => controller.tally() != seen) { return }

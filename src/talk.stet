@@ -28,9 +28,7 @@ type Session { inbox: Inbox, last_sent: Int? = none }
 pub fn handle_connection(edit connection: listener.Connection) {
   var session = Session { inbox: Inbox(connection.socket) }
   loop {
-    news = session.take_news() else return connection.send(fell_behind)
-    connection.send(news)
-
+    if not session.send_news(edit connection) { return }
     connection.mark_idle()  // A shutdown doesn't wait for a connection that is between requests.
     bytes =
       session.inbox.read_line(edit connection, () => has_news(session.last_sent)) else continue
@@ -47,7 +45,7 @@ pub fn handle_connection(edit connection: listener.Connection) {
 
     // A few runs make more reports than the history keeps, so a watcher catches up before each.
     while command is :run(..) and has_news(session.last_sent) {
-      connection.send(session.take_news() else return connection.send(fell_behind))
+      if not session.send_news(edit connection) { return }
     }
 
     reply = session.answer(command, edit connection) catch tasks.CancelReason(_) {
@@ -61,6 +59,17 @@ pub fn handle_connection(edit connection: listener.Connection) {
 }
 
 fn has_news(last_sent: Int?) -> Bool { last_sent is some(id) and id < controller.last_ended() }
+
+// Returns false if the caller has fallen too far behind, and has been told so.
+fn Session.send_news(edit self, edit connection: listener.Connection) -> Bool {
+  news = @take_news() else {
+    connection.send(fell_behind)
+    return false
+  }
+
+  if not news.is_empty() { @inbox.look_during(() => connection.send(news)) }
+  true
+}
 
 // Returns the next reports that the caller is due, or none if it has fallen too far behind.
 fn Session.take_news(edit self) -> Text? {
@@ -94,7 +103,7 @@ fn Session.answer(edit self, command: Command, edit connection: listener.Connect
 
   // A slow command is never a stop or a resume, so it leaves the inbox alone.
   var inbox = @inbox
-  reply = tasks.cancel_when_with(edit inbox, () => @run_in_turn(command), Inbox.keep_looking)
+  reply = inbox.look_during(() => @run_in_turn(command))
   @inbox = inbox
   reply
 }

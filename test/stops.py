@@ -63,6 +63,12 @@ class Caller:
         assert tuple(self.reports) == expected, f"got {self.reports}, and not {expected}"
         self.reports = []
 
+    def store(self, name, move, count):
+        self.expect(f"job {name} {count}", "ok")
+        for first in range(1, count, 1000):
+            self.send(*[f"add {name} {move}"] * 1000)
+            self.expect_replies(*(f"ok {number}" for number in range(first, first + 1000)))
+
     def stop_and_resume(self):
         self.expect("stop", "ok")
         self.wait_until("stopped")
@@ -90,10 +96,7 @@ def new_server():
         a.expect("home", "ok 1")
         a.wait_until("idle")
         a.go_back(2)
-        a.expect("job rings 49000", "ok")
-        for first in range(1, 49_000, 1000):
-            a.send(*["add rings arc cw 0,0,0 90000,0 100000"] * 1000)
-            a.expect_replies(*(f"ok {number}" for number in range(first, first + 1000)))
+        a.store("rings", "arc cw 0,0,0 90000,0 100000", 49_000)
         a.send("job peck 2", f"add peck {PLUNGE}", f"add peck {LIFT}")
         a.expect_replies("ok", "ok 1", "ok 2")
         b.expect("watch", "ok")
@@ -190,6 +193,19 @@ def what_follows_an_answer_goes_ahead(operator):
             pass
 
 
+def a_watcher_thats_behind_goes_ahead(a, b):
+    """The server is stuck sending b its reports when the stop ends."""
+    a.store("many", "jog 1,0,0 1", 50_000)
+    a.expect("pause", "ok")
+    a.expect("run many", "ok 1003 51002")
+    a.expect("stop", "ok")
+    time.sleep(0.5)
+    a.expect("resume", "ok")
+    b.send("jog 0,0,0 1000")
+    time.sleep(0.1)
+    b.expect_replies("ok 51003")
+
+
 def a_long_cut(a, b, c):
     """src/main.tests has this with an hour's wait."""
     e = Caller()
@@ -236,6 +252,7 @@ def main():
         a_shutdown_while_cutting(server, a, b)
     with new_server() as (server, a, b, c, d):
         what_follows_an_answer_goes_ahead(d)
+        a_watcher_thats_behind_goes_ahead(a, b)
         a_shutdown_during_a_check(server, a, c)
 
 
