@@ -205,8 +205,11 @@ that ends a connection or the server.
   so is what several corners add up to when they come close together.
 - **Pauses and stops.** A pause brakes, skips none of the path and drops no move. A stop brakes, and
   cancels the queue where the stage comes to rest. Each lasts until `resume`, which always ends a pause,
-  and ends a stop once the queue has been canceled. This covers only moves that were already accepted:
-  a move or a `run` that's still waiting for its answer may be accepted after the `resume`.
+  and ends a stop once the queue has been canceled. This covers only moves that were already accepted.
+  The stage counts every stop, and every `resume` that ends one, but refusing held-up commands by those
+  counts is only tested.
+- **Shutdowns.** Once the controller has noted a shutdown, keeping time doesn't move the stage. Noting
+  the signal at once, and refusing moves after it, are only tested.
 - **Reports.** The stage makes one report for each move, in the order of the ids, as soon as that move
   and those before it have ended. It's `done`, with its own step, only when all of its path has been
   traveled, and `canceled` only if it was taken back or a stop has brought the stage to rest. Storing
@@ -232,6 +235,10 @@ The proofs about a line's length, corners and curves allow one part in a million
   `stop` and `status` during a check, and the 500 MB for a job of 50,000 circles of radius 90,000.
   Measured by hand: with 16 full jobs stored, and 50,000 of the largest circles running, the server
   takes 230 MB.
+- Tested, on random commands: nothing that was held up at a stop moves the stage, and a held-up command
+  is refused only as described above. From a shutdown's signal on, the stage stays where it is and
+  accepts no move. The built server is tried with real checks and a real SIGTERM.
+- Tested: a silent connection can still stop the stage after a simulated year, and on a full server.
 - Tested: the protocol and each of its errors, watchers, keeping time with the clock, and callers who
   act at once. The scripts in test/ run the built server at its largest sizes, and when it's full.
 - Checked at run time, as well as proved: each report is for the move after the last one.
