@@ -1,32 +1,20 @@
 #!/usr/bin/env python3
 """Fills the built server with callers, after leaving it few file descriptors."""
-import os
-import resource
-import socket
-import subprocess
 import time
 
-PORT = int(os.environ["PORT"])
+from harness import Server, run_cases
+
 MAX_FILES = 128
 
 
-def ask(stream, line):
-    print(line, file=stream, flush=True)
-    return stream.readline().rstrip("\n")
-
-
-def connect():
-    return socket.create_connection(("127.0.0.1", PORT), timeout=60).makefile("rw")
-
-
-def fill():
+def fill(server):
     """Returns the callers that got in."""
     callers = []
     for _ in range(MAX_FILES):
-        caller = connect()
-        reply = ask(caller, "clamps")
+        caller = server.connect()
+        reply = caller.ask("clamps")
         if reply == "error server-full":
-            assert caller.readline() == "", "the connection stayed open"
+            assert caller.receive() is None, "the connection stayed open"
             caller.close()
             return callers
         assert reply == "ok", reply
@@ -34,33 +22,26 @@ def fill():
     raise AssertionError("nobody was turned away")
 
 
-def wait_for_a_place():
+def wait_for_a_place(server):
     deadline = time.monotonic() + 30
-    while (reply := ask(connect(), "clamps")) != "ok":
+    while (reply := (caller := server.connect()).ask("clamps")) != "ok":
         assert reply == "error server-full" and time.monotonic() < deadline, reply
+        caller.close()
         time.sleep(0.05)
 
 
-def main():
-    server = subprocess.Popen(
-        [os.environ["PROGRAM"], "--listen", f"127.0.0.1:{PORT}", "--start", "0,0,50000"],
-        stdout=subprocess.PIPE,
-        preexec_fn=lambda: resource.setrlimit(resource.RLIMIT_NOFILE, (MAX_FILES, MAX_FILES)),
-    )
-    try:
-        assert server.stdout.readline().startswith(b"listening on ")
-        silent = [connect() for _ in range(8)]
+def a_full_server_keeps_its_silent_callers():
+    with Server("--start 0,0,50000", max_files=MAX_FILES) as server:
+        silent = [server.connect() for _ in range(8)]
         time.sleep(6)  # By default, a listener keeps a silent newcomer's place for just 5 seconds.
-        callers = silent + fill()
+        callers = silent + fill(server)
 
         # Nobody lost a place, so an operator could still stop the stage.
         for caller in callers:
-            assert ask(caller, "stop") == "ok"
+            caller.expect("stop", "ok")
 
         callers.pop().close()
-        wait_for_a_place()
-    finally:
-        server.kill()
+        wait_for_a_place(server)
 
 
-main()
+run_cases(a_full_server_keeps_its_silent_callers)
