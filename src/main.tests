@@ -317,6 +317,14 @@ test "a line that's no command, or too long, closes the connection" with scenari
   })
 }
 
+test "a line can have 1,024 bytes, and no more" with scenarios {
+  with_server(() => {
+    expect ask("a", "clamps".pad_end(1024)) == "ok"
+    long = write_bytes("a", "{"clamps".pad_end(1025)}\n", 1s)
+    expect long.bytes() == "error line-too-long\n" and long.is_closed()
+  })
+}
+
 test "an arc that's too large to work out is out of travel" with scenarios {
   with_homed_server(() => {
     expect ask("a", "arc cw 0,0,50000 10000000,-10000000 100") == "error out-of-travel"
@@ -424,6 +432,34 @@ test "a refused move leaves a hole in its job" with scenarios {
       ("jobs", "ok bad=1/2"),
       ("forget bad", "ok"),
       ("run bad", "error no-such-job"),
+    ])
+  })
+}
+
+test "a clamp and a job may share a name" with scenarios {
+  with_homed_server(() => {
+    converse("a", [
+      ("clamp tag -500,-500,-500 100,100,100", "ok"),  // It reaches outside the travel.
+      ("job tag 4", "ok"),
+      ("clamps", "ok tag=-500,-500,-500:100,100,100"),
+      ("unclamp tag", "ok"),
+      ("jobs", "ok tag=0/4"),
+    ])
+  })
+}
+
+test "with `from`, a job that was cut off can be sent again" with scenarios {
+  plunge = "add tag jog 0,0,-1000 20000 from 0,0,0"
+  across = "add tag jog 5000,0,0 50000 from 0,0,-1000"
+  with_server(() => {
+    converse("a", [("job tag 4", "ok"), (plunge, "ok 1"), (across, "ok 2")])
+    converse("a", [
+      ("job tag 4", "error name-taken"),
+      (plunge, "error wrong-start"),
+      (across, "error wrong-start"),
+      ("add tag jog 0,5000,0 50000 from 5000,0,-1000", "ok 3"),
+      ("add tag jog 0,0,1000 20000 from 5000,5000,-1000", "ok 4"),
+      ("check tag 20000,100000,45000", "ok 25000,105000,45000"),
     ])
   })
 }

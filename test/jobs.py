@@ -3,9 +3,10 @@
 import contextlib
 import time
 
-from harness import RING, START, run_cases, server_at
+from harness import RING, START, during_check, run_cases, server_at
 
 LARGEST = 50_000
+CLAMP_ON_RING = "clamp pin 199990,99990,44000 200010,100010,46000"
 
 
 @contextlib.contextmanager
@@ -86,18 +87,30 @@ def a_slow_run_or_clamp_holds_nobody_up():
         job.expect("unclamp near", "ok")
 
 
-def clamp_during_check():
+def clamp_during_a_runs_check():
     with measured_server_at(START) as server:
         job, operator = server.connect(), server.connect()
         job.store("rings", [RING] * LARGEST)
         job.expect("pause", "ok")
         job.send("run rings")
         time.sleep(0.1)
-        clamp = operator.ask("clamp pin 199990,99990,44000 200010,100010,46000")
+        clamp = operator.ask(CLAMP_ON_RING)
         assert (job.receive(), clamp) in [
             ("error crosses-clamp pin move 1", "ok"),
             ("ok 3 50002", "error in-the-way"),
         ]
+
+
+def a_check_goes_by_the_clamps_as_they_were():
+    with measured_server_at(START) as server:
+        job, operator = server.connect(), server.connect()
+        job.store("rings", [RING] * 49_000)
+        job.send(f"check rings {START}")
+        with during_check(job):
+            operator.expect(CLAMP_ON_RING, "ok")
+        job.expect_replies(f"ok {START}")
+        job.expect(f"check rings {START}", "error crosses-clamp pin move 1")
+        job.expect("unclamp pin", "ok")
 
 
 def watcher_runs_jobs_in_a_burst():
@@ -130,7 +143,7 @@ def cancel_most_of_a_job():
         assert watcher.receive() == "done 50003 45500,10000,49001"
 
 
-def cancel_during_check():
+def cancel_during_a_runs_check():
     with measured_server_at(START) as server:
         job, operator = server.connect(), server.connect()
         job.store("rings", [RING] * 49_000)
@@ -163,9 +176,10 @@ run_cases(
     stop_partway,
     a_slow_check_holds_nobody_up,
     a_slow_run_or_clamp_holds_nobody_up,
-    clamp_during_check,
+    clamp_during_a_runs_check,
+    a_check_goes_by_the_clamps_as_they_were,
     watcher_runs_jobs_in_a_burst,
     cancel_most_of_a_job,
-    cancel_during_check,
+    cancel_during_a_runs_check,
     memory_doesnt_pile_up,
 )

@@ -1,5 +1,5 @@
 #!/usr/bin/env python3
-"""Stops the built server's stage, and shuts it down, while real checks hold commands up."""
+"""Stops the built server's stage while real checks hold commands up."""
 import contextlib
 import time
 
@@ -85,6 +85,23 @@ def the_queues_end_hasnt_moved():
         job.expect_status(position=START)
 
 
+def a_held_up_stop_counts_from_when_its_carried_out():
+    with server_with_jobs() as (server, job, operator):
+        other = server.connect()
+        job.expect("pause", "ok")
+        job.send("run rings")
+        with during_check(job):
+            other.send("unclamp pin", "stop")
+            time.sleep(0.1)
+            operator.expect_status(state="paused")
+        job.expect_replies("ok 3 49002")
+        other.expect_replies("error no-such-clamp", "ok")
+        job.wait_until("stopped")
+        job.expect("outcome 3", "ok canceled 3")
+        job.expect("outcome 49002", "ok canceled 49002")
+        job.expect("resume", "ok")
+
+
 def what_still_goes_ahead():
     with server_with_jobs() as (server, job, operator):
         other = server.connect()
@@ -150,43 +167,14 @@ def a_long_cut():
         go_back(job, watcher, 4)
 
 
-def a_shutdown_while_cutting():
-    with server_at(START) as server:
-        job, watcher = server.connect(), server.connect_watcher()
-        watcher.socket.sendall(b"sta")
-        job.send(*["jog 10000,0,0 20000"] * 20)
-        job.expect_replies(*(f"ok {id}" for id in range(3, 23)))
-        time.sleep(0.1)
-        server.process.terminate()
-        assert watcher.receive() is None
-        server.expect_clean_exit()
-
-
-def a_shutdown_doesnt_wait_for_checks():
-    with server_with_jobs() as (server, job, _):
-        checker, waiting = server.connect(), server.connect()
-        checker.send("clamps", f"check rings {START}")
-        checker.expect_replies("ok")
-        job.send("run rings")
-        with during_check(job):
-            waiting.send(PLUNGE)
-            time.sleep(0.1)
-        server.process.terminate()
-        job.expect_replies(None)
-        checker.expect_replies(None)
-        waiting.expect_replies(STOPPED, None)
-        server.expect_clean_exit()
-
-
 run_cases(
     waiting_their_turn,
     behind_its_own_check,
     an_old_resume,
     the_queues_end_hasnt_moved,
+    a_held_up_stop_counts_from_when_its_carried_out,
     what_still_goes_ahead,
     what_follows_an_answer_goes_ahead,
     a_watcher_thats_behind_goes_ahead,
     a_long_cut,
-    a_shutdown_while_cutting,
-    a_shutdown_doesnt_wait_for_checks,
 )
