@@ -11,6 +11,8 @@ import time
 
 PORT = int(os.environ["PORT"])
 
+LARGEST = 50_000  # the most moves that a job can have
+
 # A job of these takes some seconds to check, and fits the default travel from START.
 RING = "arc cw 0,0,0 90000,0 100000"
 START = "20000,100000,45000"
@@ -76,6 +78,14 @@ def server_at(step):
         setup.wait_until("idle")
         setup.close()
         yield server
+
+
+@contextlib.contextmanager
+def measured_server_at(step):
+    """Is like `server_at`, and the server has to stay within 500 MB."""
+    with server_at(step) as server:
+        yield server
+        assert server.peak_megabytes() < 500
 
 
 @contextlib.contextmanager

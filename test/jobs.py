@@ -1,25 +1,8 @@
 #!/usr/bin/env python3
 """Runs the largest jobs through the built server, on the real clock."""
-import contextlib
 import time
 
-from harness import RING, START, during_check, run_cases, server_at
-
-LARGEST = 50_000
-CLAMP_ON_RING = "clamp pin 199990,99990,44000 200010,100010,46000"
-
-
-@contextlib.contextmanager
-def measured_server_at(step):
-    with server_at(step) as server:
-        yield server
-        assert server.peak_megabytes() < 500
-
-
-def poll_until_answered(job, operator, lines=("status",)):
-    while job.is_waiting():
-        for line in lines:
-            operator.ask_urgently(line)
+from harness import LARGEST, RING, START, measured_server_at, run_cases
 
 
 def long_job():
@@ -59,60 +42,6 @@ def stop_partway():
         job.expect("jobs", "ok back=50000/50000")
 
 
-def a_slow_check_holds_nobody_up():
-    with measured_server_at(START) as server:
-        job, operator = server.connect(), server.connect()
-        job.store("rings", [RING] * LARGEST)
-
-        # The reply to the line before it mustn't wait either.
-        job.send("clamps", f"check rings {START}")
-        assert job.receive() == "ok" and job.is_waiting()
-        poll_until_answered(job, operator, ["status", "pause", "stop"])
-        job.expect_replies(f"ok {START}")
-
-
-def a_slow_run_or_clamp_holds_nobody_up():
-    with measured_server_at(START) as server:
-        job, operator = server.connect(), server.connect()
-        job.store("rings", [RING] * LARGEST)
-        job.send("run rings")
-        poll_until_answered(job, operator)
-        job.expect_replies("ok 3 50002")
-
-        # It's just inside the circle, so a part of every arc has to be worked out again.
-        job.send("clamp near 173600,163600,0 173610,163610,50000")
-        poll_until_answered(job, operator)
-        job.expect_replies("ok")
-        operator.expect_status(state="moving")
-        job.expect("unclamp near", "ok")
-
-
-def clamp_during_a_runs_check():
-    with measured_server_at(START) as server:
-        job, operator = server.connect(), server.connect()
-        job.store("rings", [RING] * LARGEST)
-        job.expect("pause", "ok")
-        job.send("run rings")
-        time.sleep(0.1)
-        clamp = operator.ask(CLAMP_ON_RING)
-        assert (job.receive(), clamp) in [
-            ("error crosses-clamp pin move 1", "ok"),
-            ("ok 3 50002", "error in-the-way"),
-        ]
-
-
-def a_check_goes_by_the_clamps_as_they_were():
-    with measured_server_at(START) as server:
-        job, operator = server.connect(), server.connect()
-        job.store("rings", [RING] * 49_000)
-        job.send(f"check rings {START}")
-        with during_check(job):
-            operator.expect(CLAMP_ON_RING, "ok")
-        job.expect_replies(f"ok {START}")
-        job.expect(f"check rings {START}", "error crosses-clamp pin move 1")
-        job.expect("unclamp pin", "ok")
-
-
 def watcher_runs_jobs_in_a_burst():
     """Each move goes nowhere, so three runs make more reports than a watcher may be behind by."""
     with measured_server_at("0,0,0") as server:
@@ -143,20 +72,6 @@ def cancel_most_of_a_job():
         assert watcher.receive() == "done 50003 45500,10000,49001"
 
 
-def cancel_during_a_runs_check():
-    with measured_server_at(START) as server:
-        job, operator = server.connect(), server.connect()
-        job.store("rings", [RING] * 49_000)
-        job.expect("pause", "ok")
-        job.expect("jog 0,0,-1000 1000", "ok 3")
-        job.send("clamps", "run rings")
-        job.expect_replies("ok")
-        time.sleep(0.1)
-        operator.expect("cancel 3", "ok 49001")
-        job.expect_replies("ok 4 49003")
-        operator.expect_status(queued="0")
-
-
 def memory_doesnt_pile_up():
     """The other cases are each too short to show memory that's kept from one run to the next."""
     with measured_server_at(START) as server:
@@ -174,12 +89,7 @@ def memory_doesnt_pile_up():
 run_cases(
     long_job,
     stop_partway,
-    a_slow_check_holds_nobody_up,
-    a_slow_run_or_clamp_holds_nobody_up,
-    clamp_during_a_runs_check,
-    a_check_goes_by_the_clamps_as_they_were,
     watcher_runs_jobs_in_a_burst,
     cancel_most_of_a_job,
-    cancel_during_a_runs_check,
     memory_doesnt_pile_up,
 )
