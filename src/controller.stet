@@ -8,7 +8,7 @@ import ./history { History }
 import ./jobs { Jobs }
 import ./machine { Machine }
 import ./space { Point }
-import ./stage { Clamp, Refusal, Report, Stage, Tally }
+import ./stage { Clamp, Refusal, Report, Run, Stage, Tally }
 
 // How often a moving stage is brought up to date, if no caller does that sooner.
 const update_interval = 5ms
@@ -74,55 +74,29 @@ pub fn observe<R: Owned>(look: pure fn(Controller) -> R uses nothing) -> R {
   change((controller, _) => look(controller))
 }
 
-// Changes the stage as it is now. If its tally isn't the `expected` one, another caller has stopped
-// or resumed it since the command arrived, and the command may add no move. Nor may it during a
-// shutdown.
-pub fn command<R: Owned>(
-  expected: Tally,
-  apply: pure fn(edit Stage) -> R fails Refusal uses nothing,
+// Changes the stage as it is now, or changes nothing if `apply` fails. It's for a change that
+// leaves the queue alone: the two functions below add moves and take them back.
+pub fn change_stage<R: Owned>(apply: pure fn(edit Stage) -> R fails Refusal uses nothing) -> R {
+  change((controller, tx) => {
+    tx.wake_all(stage_changed)
+    apply(edit controller.stage)
+  })
+}
+
+// No move is accepted during a shutdown. That comes last, so any other refusal is given first.
+pub fn add_moves_unless_shut_down<R: Owned>(
+  add: pure fn(edit Stage) -> R fails Refusal uses nothing,
 ) -> R {
   change((controller, tx) => {
     tx.wake_all(stage_changed)
-    last_id = controller.stage.last_id
-    may_add_moves = controller.stage.tally == expected and not controller.is_shut_down
-    answer = apply(edit controller.stage)
-
-    // This comes last so that any other refusal is given first. A failure drops the whole change.
-    if controller.stage.last_id != last_id and not may_add_moves { fail Refusal.stopped }
+    answer = add(edit controller.stage)
+    if controller.is_shut_down { fail Refusal.stopped }
     answer
   })
 }
 
-// Returns what it added to the stage's tally.
-pub fn stop(expected: Tally) -> Tally { stop_or_resume(expected, stage => stage.stop()) }
-
-// It's refused if another caller has stopped the stage since it arrived. Returns what it added to
-// the stage's tally.
-pub fn resume(expected: Tally) -> Tally {
-  stop_or_resume(expected, stage => {
-    stage.resume()
-    if stage.tally.stops != expected.stops { fail Refusal.stopped }
-  })
-}
-
-fn stop_or_resume(expected: Tally, apply: pure fn(edit Stage) fails Refusal uses nothing) -> Tally {
-  added = command(expected, stage => {
-    before = stage.tally
-    apply(edit stage)
-    stage.tally.minus(before)
-  })
-
-  // The other connections look at their sockets before this is answered. Otherwise they couldn't
-  // tell that a line which follows the answer came after it.
-  if added != Tally {} {
-    news.wake_all()
-    _ = tasks.sleep(0s)
-  }
-
-  added
-}
-
 // Takes back the move `id` and all later ones, and returns how many that was. Call it in a turn.
+// It can't use `change_stage`, since it may end moves, whose reports have to go in the history.
 pub fn take_back(id: Int) -> Int {
   change((controller, tx) => controller.take_back(id, edit tx))
 }
@@ -141,23 +115,20 @@ pub fn check_job(name: Str, origin: Point) -> Point {
   compute(() => stage.check_job(job, origin, limits, clamps))
 }
 
-// Queues the whole job, and returns its first and last ids. Call it in a turn.
-pub fn run_job(name: Str, from: Point?, expected: Tally) -> (Int, Int) {
+// Checks the job from where the queue ends. Call it in a turn, and start the run in the same one.
+pub fn prepare_run(name: Str, from: Point?) -> Run {
   job = Jobs.find(name)
   before = observe(now => now.stage)
-  run = compute(() => before.prepare_run(job, from))
-
-  // Only a stop can spoil the check during a turn.
-  command(expected, stage => stage.start_run(run)) else fail Refusal.stopped
+  compute(() => before.prepare_run(job, from))
 }
 
 // Checks the clamp against the queue a little at a time, and adds it. Call it in a turn.
-pub fn add_clamp(clamp: Clamp, expected: Tally) {
-  while not command(expected, stage => stage.survey_for_clamp(clamp.region)) {
+pub fn add_clamp(clamp: Clamp) {
+  while not change_stage(stage => stage.survey_for_clamp(clamp.region)) {
     if not tasks.yield_now() or listener.is_draining() { fail tasks.CancelReason.shutdown }
   }
 
-  command(expected, stage => stage.add_clamp(clamp))
+  change_stage(stage => stage.add_clamp(clamp))
 }
 
 // Does slow work on another thread. A shutdown abandons it, so that the server can exit.

@@ -54,16 +54,9 @@ pub type Homing = unhomed | homing | homed
 // Pausing and stopping both brake along the path. A pause keeps the queue, and a stop cancels it.
 pub type Mode = running | paused | stopped
 
-// How many stops there have been, and how many times a `resume` has ended one.
+// How many stops there have been, and how many times a `resume` has ended one. The rule
+// in held_up.stet goes by it.
 pub data Tally { stops: Int = 0, resumes: Int = 0 }
-
-pub fn Tally.plus(self, other: Tally) -> Tally {
-  Tally { stops: @stops + other.stops, resumes: @resumes + other.resumes }
-}
-
-pub fn Tally.minus(self, other: Tally) -> Tally {
-  Tally { stops: @stops - other.stops, resumes: @resumes - other.resumes }
-}
 
 pub const max_queued_moves = 1000
 pub const max_clamps = 256

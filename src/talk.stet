@@ -4,10 +4,11 @@ import semaphore
 import tasks
 import server/listener
 import ./controller { Turns }
-import ./inbox { Inbox }
+import ./held_up { Inbox, Stamp }
 import ./jobs { Jobs }
 import ./protocol { Command }
-import ./stage { Refusal, Stage, Tally }
+import ./space { Point }
+import ./stage { Refusal }
 
 const max_reports_per_send = 256
 const fell_behind = "error fell-behind\n"
@@ -48,7 +49,11 @@ pub fn handle_connection(edit connection: listener.Connection) {
       if not session.send_news(edit connection) { return }
     }
 
-    reply = session.answer(command, edit connection) catch tasks.CancelReason(_) {
+    reply = {
+      session.carry_out(command, edit connection) catch Refusal(refusal) {
+        protocol.refusal_reply(refusal)
+      }
+    } catch tasks.CancelReason(_) {
       return  // The server is shutting down.
     }
 
@@ -83,65 +88,40 @@ fn Session.take_news(edit self) -> Text? {
   news
 }
 
-// These change what a slow check goes by: the queue's end, the clamps or the job. So does a stop,
-// but that mustn't wait.
-fn takes_a_turn(command: Command) -> Bool {
-  match command {
-    :home | :move(_) | :run(..) | :cancel(_) | :clamp(_) | :unclamp(_) | :forget(_) => true
-    :pause | :resume | :stop | :job(..) | :add(..) => false
-    :limits | :status | :clamps | :watch | :outcome(_) | :jobs | :check(..) => false
-  }
-}
-
-fn may_be_slow(command: Command) -> Bool {
-  command is :check(..) | :run(..) | :clamp(_) or (takes_a_turn(command) and not Turns.is_idle())
-}
-
-fn Session.answer(edit self, command: Command, edit connection: listener.Connection) -> Text {
-  if not may_be_slow(command) { return @run_in_turn(command) }
-  connection.flush()  // Earlier replies mustn't wait for a slow one.
-
-  // A slow command is never a stop or a resume, so it leaves the inbox alone.
-  var inbox = @inbox
-  reply = inbox.look_during(() => @run_in_turn(command))
-  @inbox = inbox
-  reply
-}
-
-fn Session.run_in_turn(edit self, command: Command) -> Text {
-  {
-    if takes_a_turn(command) {
-      semaphore.with_permit(Turns, () => @run(command))
-    } else {
-      @run(command)
-    }
-  } catch Refusal(refusal) {
-    protocol.refusal_reply(refusal)
-  }
-}
-
-fn Session.run(edit self, command: Command) -> Text {
-  expected = @inbox.expected
+fn Session.carry_out(edit self, command: Command, edit connection: listener.Connection) -> Text {
+  stamp = @inbox.stamp
   match command {
     :limits => controller.observe(now => protocol.limits_reply(now.stage.machine))
     :status => controller.observe(now => protocol.status_reply(now))
-    :home => "ok {controller.command(expected, stage => stage.home())}"
-    :move(order) => "ok {controller.command(expected, stage => stage.queue(order))}"
-    :pause => acknowledge(expected, stage => stage.pause())
+    :home => {
+      id = @in_turn(edit connection, () => held_up.add_moves(stamp, stage => stage.home()))
+      "ok {id}"
+    }
+    :move(order) => {
+      id = @in_turn(edit connection, () => held_up.add_moves(stamp, stage => stage.queue(order)))
+      "ok {id}"
+    }
+    :pause => {
+      controller.change_stage(stage => stage.pause())
+      "ok"
+    }
     :resume => {
-      @inbox.count_own(controller.resume(expected))
+      held_up.resume(edit @inbox)
       "ok"
     }
     :stop => {
-      @inbox.count_own(controller.stop(expected))
+      held_up.stop(edit @inbox)
       "ok"
     }
-    :cancel(id) => "ok {controller.take_back(id)}"
+    :cancel(id) => "ok {@in_turn(edit connection, () => controller.take_back(id))}"
     :clamp(clamp) => {
-      controller.add_clamp(clamp, expected)
+      @slowly_in_turn(edit connection, () => controller.add_clamp(clamp))
       "ok"
     }
-    :unclamp(name) => acknowledge(expected, stage => stage.remove_clamp(name))
+    :unclamp(name) => {
+      @in_turn(edit connection, () => controller.change_stage(stage => stage.remove_clamp(name)))
+      "ok"
+    }
     :clamps => controller.observe(now => protocol.clamps_reply(now.stage.clamps))
     :outcome(id) => controller.observe(now => protocol.outcome_reply(now, id))
     :job(name, count) => {
@@ -151,12 +131,15 @@ fn Session.run(edit self, command: Command) -> Text {
     :add(name, order) => "ok {Jobs.add(name, order, controller.machine())}"
     :jobs => protocol.jobs_reply(Jobs.list())
     :forget(name) => {
-      Jobs.forget(name)
+      @in_turn(edit connection, () => Jobs.forget(name))
       "ok"
     }
-    :check(name, origin) => "ok {controller.check_job(name, origin)}"
+    :check(name, origin) => {
+      end = @slowly(edit connection, () => controller.check_job(name, origin))
+      "ok {end}"
+    }
     :run(name, from) => {
-      (first, last) = controller.run_job(name, from, expected)
+      (first, last) = @slowly_in_turn(edit connection, () => run_job(name, from, stamp))
       "ok {first} {last}"
     }
     :watch => {
@@ -169,9 +152,44 @@ fn Session.run(edit self, command: Command) -> Text {
   }
 }
 
-fn acknowledge(expected: Tally, apply: pure fn(edit Stage) fails Refusal uses nothing) -> Text {
-  controller.command(expected, apply)
-  "ok"
+// Queues the whole job, and returns its first and last ids.
+fn run_job(name: Str, from: Point?, stamp: Stamp) -> (Int, Int) {
+  run = controller.prepare_run(name, from)
+
+  // Only a stop can spoil the check during a turn.
+  held_up.add_moves(stamp, stage => stage.start_run(run)) else fail Refusal.stopped
+}
+
+// A command takes a turn if it changes what a slow check goes by: the queue's end, the clamps or
+// the job. So does a stop, but that mustn't wait.
+fn Session.in_turn<R: Owned, E>(
+  edit self,
+  edit connection: listener.Connection,
+  work: fn() -> R fails E,
+) -> R {
+  if Turns.is_idle() {
+    semaphore.with_permit(Turns, work)
+  } else {
+    @slowly_in_turn(edit connection, work)
+  }
+}
+
+fn Session.slowly_in_turn<R: Owned, E>(
+  edit self,
+  edit connection: listener.Connection,
+  work: fn() -> R fails E,
+) -> R {
+  @slowly(edit connection, () => semaphore.with_permit(Turns, work))
+}
+
+// Does work that may hold up the caller's later lines.
+fn Session.slowly<R: Owned, E>(
+  edit self,
+  edit connection: listener.Connection,
+  work: fn() -> R fails E,
+) -> R {
+  connection.flush()  // Earlier replies mustn't wait for a slow one.
+  @inbox.look_during(work)
 }
 
 pub fn send_goodbye(socket: net.Conn, reason: listener.EndReason) {
