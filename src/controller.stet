@@ -108,6 +108,16 @@ fn Controller.take_back(edit self, id: Int, edit tx: Tx) -> Int {
   count
 }
 
+// Returns how the move ended, or none if it's still pending.
+pub fn outcome(id: Int) -> Report? {
+  (last_id, ended, report) =
+    observe(now => (now.stage.last_id, now.history.last_ended, now.history.find(id)))
+
+  if not (1 <= id <= last_id) { fail Refusal.no_such_move }
+  if id <= ended and report is none { fail Refusal.forgotten }
+  report
+}
+
 // Returns where the job would end. It copies just what it needs, since a queue can be large.
 pub fn check_job(name: Str, origin: Point) -> Point {
   job = Jobs.find(name)

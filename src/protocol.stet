@@ -131,6 +131,15 @@ fn read_order(shape: Shape, words: [Str]) -> Order? {
   }
 }
 
+pub const ok_reply = "ok"
+pub const fell_behind_reply = "error fell-behind"
+pub const line_too_long_reply = "error line-too-long"
+pub const server_full_reply = "error server-full"
+
+pub fn number_reply(number: Int) -> Text { "ok {number}" }
+pub fn ids_reply(first: Int, last: Int) -> Text { "ok {first} {last}" }
+pub fn step_reply(step: Point) -> Text { "ok {step}" }
+
 pub fn bad_line_reply(problem: BadLine) -> Text {
   match problem {
     :unknown_command => "error unknown-command"
@@ -165,6 +174,7 @@ fn refusal_words(refusal: Refusal) -> Text {
     :job_full => "job-full"
     :incomplete => "incomplete"
     :no_such_move => "no-such-move"
+    :forgotten => "forgotten"
     :too_late => "too-late"
     :in_move(number, reason) => "{refusal_words(reason)} move {number}"
   }
@@ -185,18 +195,21 @@ pub fn jobs_reply(jobs: [Job]) -> Text {
   reply
 }
 
-pub fn report_line(report: Report) -> Text {
+pub fn report_lines(reports: [Report]) -> Text {
+  var lines = ""
+  for report in reports { lines.add("{report_line(report)}\n") }
+  lines
+}
+
+fn report_line(report: Report) -> Text {
   match report {
     :done(id, at) => "done {id} {at}"
     :canceled(id) => "canceled {id}"
   }
 }
 
-pub fn outcome_reply(now: Controller, id: Int) -> Text {
-  if not (1 <= id <= now.stage.last_id) { return "error no-such-move" }
-  if id > now.history.last_ended { return "ok pending {id}" }
-  report = now.history.find(id) else return "error forgotten"
-  "ok {report_line(report)}"
+pub fn outcome_reply(id: Int, ending: Report?) -> Text {
+  if ending is some(report) { "ok {report_line(report)}" } else { "ok pending {id}" }
 }
 
 pub fn status_reply(now: Controller) -> Text {

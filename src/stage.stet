@@ -38,6 +38,7 @@ pub type Refusal =
   | job_full
   | incomplete
   | no_such_move
+  | forgotten
   | too_late
   | in_move(number: Int, Refusal)  // One of a job's moves isn't allowed.
 
