@@ -7,8 +7,10 @@ import server/listener
 import ./history { History }
 import ./jobs { Jobs }
 import ./machine { Machine }
+import ./refusal { Refusal }
+import ./report { Report }
 import ./space { Point }
-import ./stage { Clamp, Refusal, Report, Run, Stage, Tally }
+import ./stage { Clamp, Run, Stage, Tally }
 
 // How often a moving stage is brought up to date, if no caller does that sooner.
 const update_interval = 5ms

@@ -19,7 +19,8 @@ import net
 import tasks
 import server/listener
 import ./controller
-import ./stage { Refusal, Stage, Tally }
+import ./refusal { Refusal }
+import ./stage { Stage, Tally }
 
 const max_line_size = 1024
 

@@ -1,7 +1,7 @@
 // How the latest moves ended. Moves end in the order of their ids, so an id finds its report, and a
 // watcher only has to remember the last id that it was sent.
 import shared_state { Queue, Visitor }
-import ./stage { Report }
+import ./report { Report }
 
 const max_reports = 100_000
 

@@ -3,8 +3,9 @@ must only panic explicitly  // It's edited in place, so a panic would end the se
 
 import ./arc { Arc }
 import ./machine { Machine }
+import ./order { Order, Shape }
+import ./refusal { Refusal }
 import ./space { Coordinate, Point }
-import ./stage { Order, Refusal, Shape }
 
 const max_jobs = 16
 const zero = Point { x: 0, y: 0, z: 0 }

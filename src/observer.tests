@@ -3,8 +3,11 @@
 import math { tau }
 import ./arc { Arc }
 import ./machine { Machine }
+import ./order { Order }
+import ./refusal { Refusal }
+import ./report { Report }
 import ./space { Point, Region }
-import ./stage { Order, Refusal, Report, Stage }
+import ./stage { Stage }
 
 const rounding = 1.1  // how far a step can be from the ideal path
 const float_error = 1e-8

@@ -3,8 +3,11 @@ import ./arc { Arc, Turn }
 import ./controller { Controller }
 import ./jobs { Job, MoveCount }
 import ./machine { Machine, step_per_second }
+import ./order { Order, Shape }
+import ./refusal { Refusal }
+import ./report { Report }
 import ./space { Point, read_coordinate, Region }
-import ./stage { Clamp, Homing, Mode, Order, Refusal, Report, Shape }
+import ./stage { Clamp, Homing, Mode }
 
 pub type Command =
   | limits

@@ -5,8 +5,8 @@ import ./controller { Turns }
 import ./held_up { Inbox, Stamp }
 import ./jobs { Jobs }
 import ./protocol { Command }
+import ./refusal { Refusal }
 import ./space { Point }
-import ./stage { Refusal }
 import ./watcher { Watcher }
 
 pub data Session { inbox: Inbox, watcher: Watcher = Watcher() }

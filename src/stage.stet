@@ -1,54 +1,17 @@
 // The stage's rules: which moves it accepts, and what becomes of them.
 part runs
 
-import ./arc { Arc }
 import ./course { Course }
 import ./jobs { Job, StoredMove }
 import ./machine { any_corner_allows_a_crawl, Machine, StepsPerSecond }
+import ./order { Order }
 import ./path { Path }
 import ./planner { Move, Planner }
+import ./refusal { Refusal }
+import ./report { Report }
 import ./space { Point, Region }
 
-pub type Shape = line(to: Point) | jog(offset: Point) | arc(Arc)
-
-pub data Order {
-  shape: Shape,
-  speed: Int,           // in steps a second
-  from: Point? = none,  // where the caller expects the move to start
-}
-
 pub data Clamp { name: Text, region: Region }
-
-pub type Refusal =
-  | not_homed
-  | busy
-  | stopped
-  | bad_speed
-  | bad_arc
-  | wrong_start
-  | out_of_travel
-  | crosses_clamp(name: Text)
-  | queue_full
-  | name_taken
-  | too_many_clamps
-  | in_the_way
-  | no_such_clamp
-  | too_many_jobs
-  | no_such_job
-  | job_full
-  | incomplete
-  | no_such_move
-  | forgotten
-  | too_late
-  | in_move(number: Int, Refusal)  // One of a job's moves isn't allowed.
-
-pub type Report = done(id: Int, at: Point) | canceled(id: Int)
-
-pub fn Report.id(self) -> Int {
-  match self {
-    :done(id, _) | :canceled(id) => id
-  }
-}
 
 pub type Homing = unhomed | homing | homed
 
@@ -288,12 +251,6 @@ pub fn Stage.queue(edit self, order: Order) -> Int fails Refusal {
   @last_id
 }
 
-// Checks the parts of an order that aren't its shape.
-pub fn Order.check_terms(self, start: Point, machine: Machine) fails Refusal {
-  if not (1 <= @speed <= machine.max_speed) { fail :bad_speed }
-  if @from is some(expected) and expected != start { fail :wrong_start }
-}
-
 spec fn Stage.is_ready_for(self, order: Order) -> Bool {
   @homing is :homed
     and @mode is not :stopped
@@ -307,45 +264,6 @@ spec fn is_free_between(a: Point, b: Point, machine: Machine, clamps: [Clamp]) -
   machine.workspace().contains(a)
     and machine.workspace().contains(b)
     and every clamp in clamps { clamp.region.is_clear_of_box(a, b) }
-}
-
-pub spec fn Shape.leads(self, start: Point, end: Point) -> Bool {
-  match self {
-    :line(to) => end == to
-    :jog(by) => end.x - start.x == by.x and end.y - start.y == by.y and end.z - start.z == by.z
-    :arc(curve) => end == curve.to
-  }
-}
-
-spec fn Shape.is_followed_by(self, route: Course, start: Point) -> Bool {
-  match self {
-    :line(_) | :jog(_) => route.path.is_straight()
-      and route.path.spans_its_ends()
-      and identical(route, course.line(start, route.path.end()))
-    :arc(curve) => curve.course_from(start) returns curved and identical(route, curved)
-  }
-}
-
-fn Shape.course_from(self, start: Point) -> Course fails Refusal {
-  claim every to: Point {
-    if self is not :arc(_) and @leads(start, to) { succeeds and result.path.is_one_segment() }
-  }
-
-  claim if succeeds { @is_followed_by(result, start) }
-  claim if succeeds {
-    result.path.start() == start and @leads(start, result.path.end())
-  }
-
-  match self {
-    :line(to) => course.line(start, to)
-    :jog(offset) => course.line(start, start.plus(offset) else fail :out_of_travel)
-    :arc(curve) => curve.course_from(start) catch problem {
-      match problem {
-        :not_a_circle => fail :bad_arc
-        :too_large => fail :out_of_travel
-      }
-    }
-  }
 }
 
 fn check_path(path: Path, machine: Machine, clamps: [Clamp]) fails Refusal {

@@ -1,9 +1,11 @@
 import math { tau }
 import random
+import ./arc { Arc }
 import ./fixtures { at, NearPoint }
 import ./jobs { JobStore }
 import ./machine { standard }
 import ./observer { Observer, runs_dry_smoothly, step_passed_over }
+import ./order { Shape }
 import ./protocol { refusal_reply }
 
 fn Stage.run(edit self) -> List<Report> {

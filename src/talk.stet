@@ -4,8 +4,8 @@ import tasks
 import server/listener
 import ./held_up { Inbox }
 import ./protocol { Command }
+import ./refusal { Refusal }
 import ./session { Session }
-import ./stage { Refusal }
 
 // A spare connection for `stop` may be silent for as long as a cut takes, so silence never costs a
 // caller its place. TCP keepalive drops a dead one.

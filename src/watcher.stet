@@ -1,6 +1,6 @@
 // Keeps track of which reports one caller is due.
 import ./controller
-import ./stage { Report }
+import ./report { Report }
 
 const max_reports_per_send = 256
 
