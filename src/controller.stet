@@ -4,13 +4,14 @@ import semaphore { Semaphore }
 import shared_state { SharedState, Tx, Visitor }
 import tasks
 import server/listener
+import ./clearance { Clamp }
 import ./history { History }
 import ./jobs { Jobs }
 import ./machine { Machine }
 import ./refusal { Refusal }
 import ./report { Report }
 import ./space { Point }
-import ./stage { Clamp, Run, Stage, Tally }
+import ./stage { Run, Stage, Tally }
 
 // How often a moving stage is brought up to date, if no caller does that sooner.
 const update_interval = 5ms

@@ -21,7 +21,7 @@ pub data Course {
   slant: Slant = 0.0,
 }
 
-pub fn line(from: Point, to: Point) -> Course {
+pub fn Course.line(from: Point, to: Point) -> Course {
   claim result.path.start() == from and result.path.end() == to
 
   straight = path.line(from, to)

@@ -15,6 +15,9 @@ pub fn History.new() -> History { History {} }
 pub fn History.visit_tables(edit self, edit visitor: Visitor) { @reports.visit(edit visitor) }
 
 pub fn History.record(edit self, report: Report) {
+  // The second line makes each caller prove this. That proof leans on `Controller`'s claim, which
+  // code in its module can go around, and a gap would give moves the wrong reports. So the first
+  // line asks for a check at run time too.
   require report.id() == @last_ended + 1
   proved require report.id() == @last_ended + 1
 

@@ -3,7 +3,7 @@ import ./fixtures { at }
 // In steps a second, between a long line along X that ends at 0,0,0 and one from there to `to`.
 fn speed_turning_to(to: Point) -> Int {
   corner = at(0, 0, 0)
-  standard.corner_speed(course.line(at(-50_000, 0, 0), corner), course.line(corner, to))
+  standard.corner_speed(Course.line(at(-50_000, 0, 0), corner), Course.line(corner, to))
     / step_per_second
 }
 
@@ -22,13 +22,13 @@ test "a slight corner onto a short line is taken as a curve" {
 
 test "a slight corner off a short line is taken as a curve" {
   corner = at(0, 0, 0)
-  (short, long) = (course.line(at(-100, -1, 0), corner), course.line(corner, at(50_000, 0, 0)))
+  (short, long) = (Course.line(at(-100, -1, 0), corner), Course.line(corner, at(50_000, 0, 0)))
   expect standard.corner_speed(short, long) / step_per_second / 100 == 547
 }
 
 test "a slight corner shares turning's acceleration with the bend on either side of it" {
   corner = at(0, 0, 0)
-  (short, long) = (course.line(at(-100, -1, 0), corner), course.line(corner, at(50_000, 0, 0)))
+  (short, long) = (Course.line(at(-100, -1, 0), corner), Course.line(corner, at(50_000, 0, 0)))
   (before, after) = each(
     (Course { ..short, bend_radius: 10_000.0 }, long),
     (short, Course { ..long, bend_radius: 10_000.0 }),
@@ -41,10 +41,10 @@ test "a slight corner shares turning's acceleration with the bend on either side
 test "a move that goes nowhere can't hide a corner" { expect speed_turning_to(at(0, 0, 0)) == 0 }
 
 test "a line runs at the speed that was asked for" {
-  expect standard.top_speed(course.line(at(0, 0, 0), at(1, 2, 3)), 777) == 777 * step_per_second
+  expect standard.top_speed(Course.line(at(0, 0, 0), at(1, 2, 3)), 777) == 777 * step_per_second
 
   sluggish = Machine { max_speed: 1_000_000, acceleration: 10 }
-  expect sluggish.top_speed(course.line(at(0, 0, 0), at(1, 2, 3)), 1_000_000) == 1_000_000_000
+  expect sluggish.top_speed(Course.line(at(0, 0, 0), at(1, 2, 3)), 1_000_000) == 1_000_000_000
 }
 
 test "a curve is slowed further only if it would turn a long way in one tick" {

@@ -27,12 +27,12 @@ pub spec fn Shape.leads(self, start: Point, end: Point) -> Bool {
   }
 }
 
-pub spec fn Shape.is_followed_by(self, route: Course, start: Point) -> Bool {
+pub spec fn Shape.is_followed_by(self, course: Course, start: Point) -> Bool {
   match self {
-    :line(_) | :jog(_) => route.path.is_straight()
-      and route.path.spans_its_ends()
-      and identical(route, course.line(start, route.path.end()))
-    :arc(curve) => curve.course_from(start) returns curved and identical(route, curved)
+    :line(_) | :jog(_) => course.path.is_straight()
+      and course.path.spans_its_ends()
+      and identical(course, Course.line(start, course.path.end()))
+    :arc(curve) => curve.course_from(start) returns curved and identical(course, curved)
   }
 }
 
@@ -47,8 +47,8 @@ pub fn Shape.course_from(self, start: Point) -> Course fails Refusal {
   }
 
   match self {
-    :line(to) => course.line(start, to)
-    :jog(offset) => course.line(start, start.plus(offset) else fail :out_of_travel)
+    :line(to) => Course.line(start, to)
+    :jog(offset) => Course.line(start, start.plus(offset) else fail :out_of_travel)
     :arc(curve) => curve.course_from(start) catch problem {
       match problem {
         :not_a_circle => fail :bad_arc

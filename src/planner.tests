@@ -11,8 +11,8 @@ fn Planner.push_line(edit self, to: Point, top: Int, corner: Int) {
 }
 
 fn line_move(from: Point, to: Point, top: Int, corner: Int) -> Move {
-  route = Frozen.of(course.line(from, to))
-  Move { id: none, course: route, top_speed: top * step, corner_speed: corner * step }
+  course = Frozen.of(Course.line(from, to))
+  Move { id: none, course: course, top_speed: top * step, corner_speed: corner * step }
 }
 
 // Runs the queue dry, and returns how many whole steps each tick went.

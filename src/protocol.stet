@@ -1,5 +1,6 @@
 // The lines that callers send and receive. README.md describes them.
 import ./arc { Arc, Turn }
+import ./clearance { Clamp }
 import ./controller { Controller }
 import ./jobs { Job, MoveCount }
 import ./machine { Machine, step_per_second }
@@ -7,7 +8,7 @@ import ./order { Order, Shape }
 import ./refusal { Refusal }
 import ./report { Report }
 import ./space { Point, read_coordinate, Region }
-import ./stage { Clamp, Homing, Mode }
+import ./stage { Homing, Mode }
 
 pub type Command =
   | limits

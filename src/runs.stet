@@ -16,16 +16,16 @@ pub type Run {
 }
   claim @legs.size == @job.moves.size and @legs.size > 0
   claim can_take(@legs, @origin, @machine, @clamps)
-  claim every i, leg in @legs { leg.carries_out(@job.moves[i], @origin) }
+  claim every i, leg in @legs { carries_out(leg, @job.moves[i], @origin) }
 
-spec fn Leg.carries_out(self, move: StoredMove, origin: Point) -> Bool {
-  @speed == move.speed and move.end.is_measured_from(origin, @route.path.end())
+spec fn carries_out(leg: Leg, move: StoredMove, origin: Point) -> Bool {
+  leg.speed == move.speed and move.end.is_measured_from(origin, leg.course.path.end())
 }
 
-spec fn Leg.has_shape_of(self, move: StoredMove, origin: Point) -> Bool {
+spec fn has_shape_of(leg: Leg, move: StoredMove, origin: Point) -> Bool {
   opaque
 
-  move.shape_at(origin) is some(shape) and shape.is_followed_by(@route, @route.path.start())
+  move.shape_at(origin) is some(shape) and shape.is_followed_by(leg.course, leg.course.path.start())
 }
 
 // Tries the job with its 0,0,0 on `origin`, and returns where it would end.
@@ -33,16 +33,8 @@ pub fn check_job(job: Job, origin: Point, machine: Machine, clamps: [Clamp]) -> 
     fails Refusal {
   claim if succeeds { job.end().is_measured_from(origin, result) }
 
-  var here = origin
-  for index, move in job.moves {
-    leg = leg_for(move, origin, here, machine, clamps) catch refusal {
-      fail :in_move(index + 1, refusal)
-    }
-
-    here = leg.route.path.end()
-  }
-
-  here
+  (end, _) = walk_job(job, origin, machine, clamps, keeps_legs: false)
+  end
 }
 
 // Tries the job with its 0,0,0 where the queue ends, and keeps what `start_run` needs.
@@ -51,21 +43,12 @@ pub fn Stage.prepare_run(self, job: Job, from: Point?) -> Run fails Refusal {
   claim if succeeds { identical(result.job, job) and result.applies_to(self) }
   claim if succeeds { from is none or from == result.origin }
   claim if succeeds {
-    every i, leg in result.legs { leg.has_shape_of(job.moves[i], result.origin) }
+    every i, leg in result.legs { has_shape_of(leg, job.moves[i], result.origin) }
   }
 
   @check_can_run(job.moves.size, from)
   origin = @planner.destination()
-  var legs = List<Leg>(), here = origin
-  for index, move in job.moves {
-    leg = leg_for(move, origin, here, @machine, @clamps) catch refusal {
-      fail :in_move(index + 1, refusal)
-    }
-
-    here = leg.route.path.end()
-    legs.push(leg)
-  }
-
+  (_, legs) = walk_job(job, origin, @machine, @clamps, keeps_legs: true)
   Run { machine: @machine, clamps: @clamps, origin, legs: Frozen.of(legs), job: proof_only(job) }
 }
 
@@ -84,7 +67,7 @@ pub fn Stage.start_run(edit self, run: Run) -> (Int, Int)? fails Refusal {
         move.id == first + i
           and move.top_speed <= stored.speed * 1000
           and stored.end.is_measured_from(old @planner.destination(), move.course.path.end())
-          and identical(move.course.path, run.legs[i].route.path)
+          and identical(move.course.path, run.legs[i].course.path)
       }
   }
 
@@ -110,20 +93,48 @@ fn Stage.check_can_run(self, count: Size, from: Point?) fails Refusal {
   if @pending_count() + count > max_unfinished_moves { fail :queue_full }
 }
 
+// Checks each of the job's moves in turn, and returns where it ends. A large job's legs take a lot
+// of memory, so they're only returned if `keeps_legs` is set.
+fn walk_job(
+  job: Job,
+  origin: Point,
+  machine: Machine,
+  clamps: [Clamp],
+  keeps_legs: Bool,
+) -> (Point, List<Leg>) fails Refusal {
+  claim if succeeds { job.end().is_measured_from(origin, result.0) }
+  claim if succeeds and keeps_legs {
+    result.1.size == job.moves.size
+      and can_take(result.1, origin, machine, clamps)
+      and every i, leg in result.1 {
+        carries_out(leg, job.moves[i], origin) and has_shape_of(leg, job.moves[i], origin)
+      }
+  }
+
+  var legs = List<Leg>(), here = origin
+  for index, move in job.moves {
+    leg = leg_for(move, origin, here, machine, clamps) catch refusal {
+      fail :in_move(index + 1, refusal)
+    }
+
+    here = leg.course.path.end()
+    if keeps_legs { legs.push(leg) }
+  }
+
+  (here, legs)
+}
+
 // Works out a job's move as if it had been sent singly, with the queue ending on `start`.
 fn leg_for(move: StoredMove, origin: Point, start: Point, machine: Machine, clamps: [Clamp]) -> Leg
     fails Refusal {
   claim if succeeds {
-    result.route.path.start() == start
+    result.course.path.start() == start
       and result.is_allowed(machine, clamps)
-      and result.carries_out(move, origin)
+      and carries_out(result, move, origin)
   }
 
-  claim if succeeds { result.has_shape_of(move, origin) }
+  claim if succeeds { has_shape_of(result, move, origin) }
 
   order = Order { shape: move.shape_at(origin) else fail :out_of_travel, speed: move.speed }
-  order.check_terms(start, machine)
-  route = order.shape.course_from(start)
-  check_path(route.path, machine, clamps)
-  Leg { route: Frozen.of(route), speed: order.speed }
+  Leg.for_order(order, start, machine, clamps)
 }

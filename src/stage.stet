@@ -1,17 +1,16 @@
 // The stage's rules: which moves it accepts, and what becomes of them.
 part runs
 
+import ./clearance { check_path, Clamp, is_free, is_free_between, is_safe }
 import ./course { Course }
 import ./jobs { Job, StoredMove }
-import ./machine { any_corner_allows_a_crawl, Machine, StepsPerSecond }
+import ./leg { can_take, Leg, suits_motors }
+import ./machine { Machine }
 import ./order { Order }
-import ./path { Path }
 import ./planner { Move, Planner }
 import ./refusal { Refusal }
 import ./report { Report }
 import ./space { Point, Region }
-
-pub data Clamp { name: Text, region: Region }
 
 pub type Homing = unhomed | homing | homed
 
@@ -59,7 +58,7 @@ pub type Stage {
   }
 
   // Only a tick moves the stage, and only that or `take_back` takes a move from the queue.
-  claim every method except [tick, cancel_moves, take_back] {
+  claim every method except [tick, finish_stop, take_back] {
     @last_ended() == old @last_ended()
       and @planner.position() == old @planner.position()
       and @planner.progress == old @planner.progress
@@ -128,37 +127,6 @@ pub fn Stage.last_ended(self) -> Int {
 // How many moves are still to be reported, including those that were taken back.
 pub fn Stage.pending_count(self) -> Int { @last_id - @last_ended() }
 
-spec fn is_free(point: Point, machine: Machine, clamps: [Clamp]) -> Bool {
-  machine.workspace().contains(point) and every clamp in clamps { not clamp.region.contains(point) }
-}
-
-spec fn is_safe(path: Path, machine: Machine, clamps: [Clamp]) -> Bool {
-  path.never_leaves(machine.workspace())
-    and every clamp in clamps { path.never_enters(clamp.region) }
-}
-
-// Any speed that the planner may choose suits the move's own path, and its corner with the move
-// before it.
-spec fn suits_motors(moves: [Move], machine: Machine) -> Bool {
-  every i, move in moves {
-    suits_path(move, machine) and (i == 0 or suits_corner(moves[i - 1].course, move, machine))
-  }
-}
-
-spec fn suits_path(move: Move, machine: Machine) -> Bool {
-  opaque
-
-  every speed in 0..=move.top_speed { machine.can_follow(move.course, speed) }
-}
-
-spec fn suits_corner(before: Course, move: Move, machine: Machine) -> Bool {
-  opaque
-
-  every speed in 0..=max(move.corner_speed, machine.acceleration) {
-    machine.can_turn(before, move.course, speed)
-  }
-}
-
 // Whatever callers have done, the stage is within its travel and outside every clamp.
 pub proof fn never_crashes(stage: Stage) {
   spec at = stage.planner.position()
@@ -203,13 +171,13 @@ pub fn Stage.home(edit self) -> Int fails Refusal {
   if not @planner.moves().is_empty() { fail :busy }
   here = @planner.destination()
   above = Point { ..here, z: @machine.home().z }
-  lift = course.line(here, above)
-  traverse = course.line(above, @machine.home())
+  lift = Course.line(here, above)
+  traverse = Course.line(above, @machine.home())
   check_path(lift.path, @machine, @clamps)
   check_path(traverse.path, @machine, @clamps)
 
-  @push([Leg { route: Frozen.of(lift), speed: @machine.homing_speed() }], has_ids: false)
-  @push([Leg { route: Frozen.of(traverse), speed: @machine.homing_speed() }])
+  @push([Leg { course: Frozen.of(lift), speed: @machine.homing_speed() }], has_ids: false)
+  @push([Leg { course: Frozen.of(traverse), speed: @machine.homing_speed() }])
   @homing = :homing
   @last_id
 }
@@ -242,12 +210,12 @@ pub fn Stage.queue(edit self, order: Order) -> Int fails Refusal {
   if @mode is :stopped { fail :stopped }
   if @homing is not :homed { fail :not_homed }
   start = @planner.destination()
-  order.check_terms(start, @machine)
-  if @pending_count() >= max_queued_moves { fail :queue_full }
-  route = order.shape.course_from(start)
-  check_path(route.path, @machine, @clamps)
+  if @pending_count() >= max_queued_moves {
+    order.check_terms(start, @machine)  // A wrong speed or start is refused ahead of a full queue.
+    fail :queue_full
+  }
 
-  @push([Leg { route: Frozen.of(route), speed: order.speed }])
+  @push([Leg.for_order(order, start, @machine, @clamps)])
   @last_id
 }
 
@@ -259,40 +227,6 @@ spec fn Stage.is_ready_for(self, order: Order) -> Bool {
     and (order.from is none or order.from == @planner.destination())
 }
 
-// Whether the whole box that has `a` and `b` at opposite corners is free.
-spec fn is_free_between(a: Point, b: Point, machine: Machine, clamps: [Clamp]) -> Bool {
-  machine.workspace().contains(a)
-    and machine.workspace().contains(b)
-    and every clamp in clamps { clamp.region.is_clear_of_box(a, b) }
-}
-
-fn check_path(path: Path, machine: Machine, clamps: [Clamp]) fails Refusal {
-  claim if succeeds { is_safe(path, machine, clamps) }
-  claim if path.is_one_segment() and is_free_between(path.start(), path.end(), machine, clamps) {
-    succeeds
-  }
-
-  if not path.is_inside(machine.workspace()) { fail :out_of_travel }
-  for clamp in clamps {
-    if path.touches(clamp.region) { fail :crosses_clamp(clamp.name) }
-  }
-}
-
-// A move that's ready to be queued.
-data Leg { route: Frozen<Course>, speed: StepsPerSecond }
-
-spec fn Leg.is_allowed(self, machine: Machine, clamps: [Clamp]) -> Bool {
-  @speed <= machine.max_speed and is_safe(@route.path, machine, clamps)
-}
-
-// Whether the legs are allowed, and lead on from `start` without a gap.
-spec fn can_take(legs: [Leg], start: Point, machine: Machine, clamps: [Clamp]) -> Bool {
-  every i, leg in legs {
-    leg.is_allowed(machine, clamps)
-      and leg.route.path.start() == if i == 0 { start } else { legs[i - 1].route.path.end() }
-  }
-}
-
 fn Stage.push(edit self, legs: [Leg], has_ids: Bool = true) {
   proved require @homing is not :homing
     and can_take(legs, @planner.destination(), @machine, @clamps)
@@ -302,33 +236,16 @@ fn Stage.push(edit self, legs: [Leg], has_ids: Bool = true) {
     legs.size,
     i => legs[i].as_move(
       id: if has_ids { @last_id + 1 + i } else { none },
-      before: if i == 0 { @planner.moves().last()?.course } else { legs[i - 1].route },
+      before: if i == 0 { @planner.moves().last()?.course } else { legs[i - 1].course },
       @machine,
     ),
   )
 
-  prove every i, move in moves { identical(move.course, legs[i].route) }
+  prove every i, move in moves { identical(move.course, legs[i].course) }
   prove suits_motors(@planner.moves() + moves, @machine)
   @planner.append(moves)
   if has_ids { @last_id += legs.size }
   @survey = none
-}
-
-fn Leg.as_move(self, id: Int?, before: Frozen<Course>?, machine: Machine) -> Move {
-  claim result.id == id and result.top_speed <= @speed * 1000
-  claim identical(result.course, @route)
-  claim suits_path(result, machine)
-  claim if before is some(route) { suits_corner(route, result, machine) }
-
-  // The planner may take a corner at a crawl, even if that's above its speed.
-  proof if before is some(route) { any_corner_allows_a_crawl(machine, route, @route) }
-
-  Move {
-    id,
-    course: @route,
-    top_speed: machine.top_speed(@route, @speed),
-    corner_speed: if before is some(route) { machine.corner_speed(route, @route) } else { 0 },
-  }
 }
 
 // Drops the move `id` and all that are behind it. Returns how many that was, and the reports that
@@ -523,7 +440,7 @@ pub fn Stage.tick(edit self) -> List<Report> {
   ended_before = @last_ended()
   finished = @planner.tick(is_braking: @mode is not :running)
   if @homing is :homing and @planner.moves().is_empty() { @homing = :homed }
-  if @mode is :stopped and @planner.speed == 0 { @cancel_moves() }
+  if @mode is :stopped and @planner.speed == 0 { @finish_stop() }
   reports_between(ended_before, @last_ended(), finished)
 }
 
@@ -562,7 +479,8 @@ fn reports_between(after: Int, last: Int, finished: [Move]) -> List<Report> {
   reports
 }
 
-fn Stage.cancel_moves(edit self) {
+// A stop cancels the queue once the stage has come to rest.
+fn Stage.finish_stop(edit self) {
   @planner = Planner(@planner.position(), @planner.acceleration)
   if @homing is :homing { @homing = :unhomed }
 }

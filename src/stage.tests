@@ -86,6 +86,15 @@ test "a move that names its start is refused if the queue ends somewhere else" {
   expect stage.queue(Order { shape: :line(at(9, 9, 0)), speed: 9, from: at(10, 0, 0) }) == 4
 }
 
+test "a full queue is refused after a wrong speed or start, and before a wrong path" {
+  var stage = homed_at(at(0, 0, 0))
+  for _ in 0..max_queued_moves { stage.go(:jog(at(1, 0, 0))) }
+  outside: Shape = :line(at(-1, 0, 0))
+  expect stage.go(outside, 0) fails :bad_speed
+  expect stage.queue(Order { shape: outside, speed: 1, from: at(0, 0, 0) }) fails :wrong_start
+  expect stage.go(outside) fails :queue_full
+}
+
 test "ten full queues of relative moves leave no drift" {
   var stage = homed_at(at(0, 0, 0))
   for _ in 0..10 {
