@@ -1,9 +1,13 @@
 # Three axis motion stage
 
-A motion controller for a simulated stage. Callers home it over TCP, queue lines and arcs, and poll
-its position. It looks ahead through the whole queue, so it carries speed through corners and always
-has room to stop, and it refuses any path that would cross a clamp. A whole job can be stored,
-checked, and run anywhere on the table.
+This is a motion controller for a simulated stage, which is the table that motors slide along three axes
+in an engraver or an inspection machine. Your program calls it over TCP to home the stage, queue lines and
+arcs, and poll its position. It can also store a whole job, check it, and run it anywhere on the table.
+
+The controller looks ahead through its queue, so it carries speed through corners and always has room to
+stop. It refuses any path that would leave the travel or cross a box that you've marked as a clamp.
+
+## Starting the server
 
     stet build
     tmp/main --listen 127.0.0.1:9000
@@ -20,9 +24,13 @@ accepts no moves, though the server may take up to 4 seconds to exit.
 | `--corner-jump N` | 5000 | How much a corner may change the velocity at once, in steps a second |
 | `--start X,Y,Z` | the middle | Where the table is before it's homed |
 
-## A session
+## Running your first job
 
-Connect with a program such as `nc 127.0.0.1 9000`, and type the lines marked `>`.
+Start a fresh server as above, and connect with a program such as `nc 127.0.0.1 9000`. Type what follows
+each `>`. The other lines come from the server.
+
+First ask to be told as each move ends, mark a clamp, and home the stage. `ok 1` only says that move 1 was
+accepted. **Wait for the report `done 1`,** which takes about 4 seconds, since moves are refused until then.
 
     > watch
     ok
@@ -31,17 +39,44 @@ Connect with a program such as `nc 127.0.0.1 9000`, and type the lines marked `>
     > home
     ok 1
     done 1 0,0,50000
-    > line 10000,10000,5000 80000
+
+Next go to where the job will start, at 80,000 steps a second. **Wait for `done 2`,** so that it doesn't
+come among the later replies.
+
+    > line 8000,10000,5000 80000
     ok 2
-    done 2 10000,10000,5000
-    > line 90000,10000,5000 20000
-    error crosses-clamp vise
-    > arc cw 90000,10000,5000 50000,10000 20000
+    done 2 8000,10000,5000
+
+Store a job of three moves, which plunges, cuts half a circle and lifts. Nothing moves yet.
+
+    > job notch 3
+    ok
+    > add notch jog 0,0,-1000 20000
+    ok 1
+    > add notch arc ccw 0,10000,-1000 0,5000 50000
+    ok 2
+    > add notch jog 0,0,1000 20000
     ok 3
-    > jog 0,0,10000 20000
-    ok 4
-    done 3 90000,10000,5000
-    done 4 90000,10000,15000
+
+You can check a job at any place on the table. This one would hit the vise if it began at X = 38,000, but
+it's clear where the stage is now. Run it there, as moves 3 to 5, and **wait for `done 5`,** which ends it.
+
+    > check notch 38000,10000,5000
+    error crosses-clamp vise move 2
+    > check notch 8000,10000,5000
+    ok 8000,20000,5000
+    > run notch from 8000,10000,5000
+    ok 3 5
+    done 3 8000,10000,4000
+    done 4 8000,20000,4000
+    done 5 8000,20000,5000
+
+## Mistakes that can spoil a cut
+
+- Read your replies before you close a connection, or its last lines may never be carried out.
+- If sending a job is cut off, `forget` it before you send it again. Otherwise it may fill up with
+  repeated moves, and run garbled.
+- Send an arc of under two steps as a line. Its ends may round to the same step, which means a full turn.
 
 ## The protocol
 
@@ -103,31 +138,20 @@ a refused one starts from a place that you didn't plan for.
 ## Jobs
 
 A job starts at its own 0,0,0, and all of its coordinates are measured from there, including centers
-and `from`. All callers share the jobs. Here the queue ends at 8000,10000,5000.
-
-    > job notch 3
-    ok
-    > add notch jog 0,0,-1000 20000
-    ok 1
-    > add notch arc ccw 0,10000,-1000 0,5000 50000
-    ok 2
-    > add notch jog 0,0,1000 20000
-    ok 3
-    > check notch 38000,10000,5000
-    error crosses-clamp vise move 2
-    > run notch from 8000,10000,5000
-    ok 5 7
+and `from`. All callers share the jobs.
 
 Each move gets the verdict that it would get if it were sent singly. Once a run is accepted, its moves
 are ordinary moves, with nobody else's among them.
 
 A large job takes a while to check: about 3 seconds for 50,000 circles of radius 90,000, and two
 minutes for 50,000 of the largest with 250 clamps just inside them. `pause`, `stop` and `status` don't
-wait for that. While a `run` or a `clamp` is being checked, other callers' moves, `home`, `run`,
-`cancel`, `clamp`, `unclamp` and `forget` wait their turn, so keep a connection free for `stop`.
-Silence between lines never closes it, even if it has sent nothing yet and the server is full. Don't
-`watch` on it unless you read the reports, since a connection that can't be written to isn't read either,
-and is closed after a minute.
+wait for that.
+
+While a `run` or a `clamp` is being checked, other callers' moves, `home`, `run`, `cancel`, `clamp`,
+`unclamp` and `forget` wait their turn. Each connection is answered in order, so a `stop` that's sent
+behind one of those waits too. Keep a spare connection for `stop`. Silence between lines never closes it,
+even if it has sent nothing yet and the server is full. Don't `watch` on it unless you read the reports,
+since a connection that can't be written to isn't read either, and is closed after a minute.
 
 ## Stops and held-up commands
 
@@ -160,85 +184,101 @@ isn't homed.
 A moving stage needs room to brake: 12,450 steps at the default top speed. It's `too-late` for a move
 that starts within that distance, even though it hasn't begun. Try a later id.
 
-## What's proved
+## What's proved, and what's only tested
 
-These hold on every machine that the options allow. They're about what the stage does when a command
-reaches it, which may be long after it was sent if it had to wait for a slow check. The server around
-the stage is only tested: reading a command, making it wait its turn, passing it to the stage, sending
-the answer, and keeping time with the clock. No proof rules out a panic, which is an internal error
+In short, it's proved that the stage lands on its exact steps, stays out of the clamps, always has room to
+stop, and reports each move once. The geometry of arcs and corners is only tested, and so is the server
+around the stage. `stet prove` checks the proofs, and `stet test --scripts` runs the tests.
+
+The proofs hold on every machine that the options allow. They're about what the stage does when a command
+reaches it, which may be long after it was sent. None of them rules out a panic, which is an internal error
 that ends a connection or the server.
 
-- **Steps.** A move's path ends on exactly the step that was asked for, and starts on the step where
-  the one before it ends. When the queue runs dry, the stage is on the last move's step.
-- **Shapes.** On a line or a jog, each axis is always within half a step of the straight way. An arc
-  follows the short straight pieces that were worked out for it. That they lie on its circle is only
-  tested.
-- **Clamps.** The stage is never in a clamp or outside its travel, and neither is any part of a queued
-  path. A clamp stays until it's removed by name, and is then gone. Accepting a clamp that's out of the
-  way is only tested.
-- **Refusals.** A refused move, `add`, `run` or `cancel` changes nothing. A line, jog or arc is refused
-  unless the stage is homed and not stopped, the queue has room, and its speed and `from` are right. A
-  line or a jog is then accepted if the box between its ends is inside the travel and clear of clamps.
-  Accepting other safe moves, including `home`, is only tested.
-- **Jobs.** A run is refused unless, when its check ends, the stage is homed, isn't stopped and has room
-  for all of it. An accepted run queues all of its job's moves behind the others, with consecutive ids.
-  Each ends on exactly its stored step, measured from where the queue ended. It has its stored shape,
-  and is no faster than its stored speed. The other rules here hold for these moves too, whatever other
-  callers did during the check. Accepting a safe job, which refusal an unsafe one gets, and the verdict
-  of `check` are only tested.
-- **Taking back.** A `cancel` is accepted just when the stage isn't stopped, the move hasn't begun or
-  been taken back already, and braking at once would keep the stage out of it. The stage then travels
-  no part of that move or of those behind it. The earlier moves stay as they were, and the other rules
-  here still hold. A stage whose `home` is taken back isn't homed. Which refusal a `cancel` gets, and
-  that a `home` counts as one move in its answer, are only tested.
-- **Homing.** The stage starts unhomed, and only comes to count as homed when it's on the home step
-  with nothing queued. Homing goes straight up before it goes sideways, and is refused during a stop.
-- **Stopping in time.** The stage can always stop by the end of its queue. Its speed along the path
-  keeps to the acceleration limit in every millisecond, including in a pause or a stop.
-- **Speed.** The stage is never faster along a path than the move asked for, or than `--max-speed`, even
-  when homing. That goes by the path's length, which is proved to be long enough for a line, and only
-  tested for an arc. Unless it's paused or stopped, a stage with moves to make never stands still. That
-  it gets up to the speed that was asked for is only tested.
-- **Corners and curves.** Each corner between queued moves changes the velocity by no more than
-  `--corner-jump`. Turning on an arc takes no more than 3/5 of `--acceleration`. Both go by the
-  directions and the radius that were worked out for those moves. Working those out is only tested, and
-  so is what several corners add up to when they come close together.
-- **Pauses and stops.** A pause brakes, skips none of the path and drops no move. A stop brakes, and
-  cancels the queue where the stage comes to rest. Each lasts until `resume`, which always ends a pause,
-  and ends a stop once the queue has been canceled. This covers only moves that were already accepted.
-  The stage counts every stop, and every `resume` that ends one, but refusing held-up commands by those
-  counts is only tested.
-- **Shutdowns.** Once the controller has noted a shutdown, keeping time doesn't move the stage. Noting
-  the signal at once, and refusing moves after it, are only tested.
-- **Reports.** The stage makes one report for each move, in the order of the ids, as soon as that move
-  and those before it have ended. It's `done`, with its own step, only when all of its path has been
-  traveled, and `canceled` only if it was taken back or a stop has brought the stage to rest. Storing
-  the reports, and getting them to watchers and to `outcome`, are only tested.
+### Where the stage goes
 
-The proofs about a line's length, corners and curves allow one part in a million for rounding.
+These are proved:
 
-## What's only tested, or checked at run time
+- Each move starts on the step where the one before it ends, and ends on exactly the step that was asked
+  for. When the queue runs dry, the stage is on the last move's step.
+- The stage is never in a clamp or outside its travel, and neither is any part of a queued path. A clamp
+  stays until it's removed by name, and is then gone.
+- On a line or a jog, each axis stays within half a step of the straight way. On an arc, the stage follows
+  the short straight pieces that were worked out for it.
+- The stage starts unhomed, and only comes to count as homed on the home step with nothing queued. Homing
+  goes straight up before it goes sideways.
 
-- Tested from outside, on the default machine, four extreme ones and random ones: the
-  stage stays within about a step of the shape that was ordered, and takes no less time than its speed
-  calls for. Each refusal has a cause.
-- Tested, in whole steps and before rounding: turning and changing speed together keep to the
-  acceleration limit, and a run of corners adds no more than one `--corner-jump` to it. The proofs
-  take each corner and each arc alone.
-- Tested: an arc is refused if its true curve crosses a clamp, even a clamp of one step.
-- Tested: that looking ahead wastes no time, and that corners and curves are no slower than they need
-  to be.
-- Tested: a job gets the same verdicts, and makes the same motion, as its moves would singly.
-- Tested from outside: `cancel` works just when a pause would have kept the stage out of that move, and
-  the motion keeps to its limits when moves are taken back at the last moment.
-- Tested on the built server: jobs of 50,000 moves, taking most of one back, the 200 ms for `pause`,
-  `stop` and `status` during a check, and the 500 MB for a job of 50,000 circles of radius 90,000.
-  Measured by hand: with 16 full jobs stored, and 50,000 of the largest circles running, the server
-  takes 230 MB.
-- Tested, on random commands: nothing that was held up at a stop moves the stage, and a held-up command
-  is refused only as described above. From a shutdown's signal on, the stage stays where it is and
-  accepts no move. The built server is tried with real checks and a real SIGTERM.
-- Tested: a silent connection can still stop the stage after a simulated year, and on a full server.
-- Tested: the protocol and each of its errors, watchers, keeping time with the clock, and callers who
-  act at once. The scripts in test/ run the built server at its largest sizes, and when it's full.
-- Checked at run time, as well as proved: each report is for the move after the last one.
+It's only tested that an arc's pieces keep the stage within about a step of the true curve, and that an
+arc is refused if that curve crosses even the smallest clamp.
+
+### How fast it goes
+
+These are proved, allowing one part in a million for rounding in lengths, corners and curves:
+
+- The stage can always stop by the end of its queue. Its speed along the path keeps to the acceleration
+  limit in every millisecond, including in a pause or a stop.
+- It's never faster along a path than the move asked for, or than `--max-speed`.
+- Each corner changes the velocity by no more than `--corner-jump`, and turning on an arc takes no more
+  than 3/5 of `--acceleration`.
+- Unless it's paused or stopped, a stage with moves to make never stands still.
+
+Those proofs go by each move's directions, and each arc's length and radius. Working those out is only
+tested. It's also only tested that turning, changing speed and a run of corners together stay within the
+acceleration limit plus one jump, and that the stage goes as fast as its limits allow.
+
+### What it accepts
+
+These are proved:
+
+- A refused move, `add`, `run` or `cancel` changes nothing.
+- A line, jog or arc is refused unless the stage is homed and not stopped, the queue has room, and its
+  speed and `from` are right. A line or a jog is then accepted if the box between its ends is inside the
+  travel and clear of clamps. A `home` is refused during a stop.
+- A run is refused unless, when its check ends, the stage is homed, isn't stopped and has room for it all.
+- An accepted run queues all of its job's moves with consecutive ids. Each has its stored shape, is no
+  faster than its stored speed, and ends on its stored step, measured from where the queue ended. The other
+  proofs cover these moves too, whatever other callers did during the check.
+
+It's only tested that other safe moves, jobs and clamps are accepted, and that each refusal names the right
+cause. So is the verdict of `check`, and that a job gets the same verdicts and makes the same motion as its
+moves would singly.
+
+### Pauses, stops and taking back
+
+These are proved:
+
+- A pause brakes, skips none of the path and drops no move. A stop brakes, and cancels the queue where the
+  stage comes to rest.
+- Each lasts until `resume`, which always ends a pause, and ends a stop once the queue has been canceled.
+  The stage counts every stop, and every `resume` that ends one.
+- A `cancel` is accepted just when the stage isn't stopped, the move hasn't begun or been taken back
+  already, and braking at once would keep the stage out of it.
+- The stage travels no part of what was taken back, and the earlier moves stay as they were. A stage whose
+  `home` is taken back isn't homed.
+- Once the controller has noted a shutdown, keeping time doesn't move the stage.
+
+It's only tested that held-up commands are refused as described above, that a shutdown is noted at its
+signal and refuses moves, and that `cancel` counts a `home` as one move.
+
+### Reports
+
+These are proved:
+
+- The stage makes one report for each move, in the order of the ids, as soon as that move and those before
+  it have ended. The order is also checked at run time.
+- A move is `done`, with its own step, only when all of its path has been traveled. It's `canceled` only if
+  it was taken back, or a stop has brought the stage to rest.
+
+Storing the reports, and getting them to watchers and to `outcome`, are only tested.
+
+### The server
+
+Reading a command, making it wait its turn, passing it to the stage, answering it and keeping time with
+the clock are only tested.
+
+- On a simulated network and clock, the tests try the protocol and its errors, callers who act at once,
+  random commands around stops and shutdowns, and a year of silence on a spare connection.
+- On the built server, the scripts in test/ try the example above, jobs of 50,000 moves, real checks and
+  signals, and a full server. They require `pause`, `stop` and `status` to be answered within 200 ms during
+  a check, and 50,000 circles of radius 90,000 to fit in 500 MB.
+- Measured by hand, the server takes 230 MB with 16 full jobs stored and 50,000 of the largest circles
+  running.
